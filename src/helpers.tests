@@ -1,0 +1,41 @@
+// Ways for the tests to lay a rope.
+import random
+import ./meadow { Heading, Meadow }
+import ./tangle { Level, Tangle }
+
+// Lays a rope from one letter for each hop, such as "eenwS". A capital goes under a strand.
+pub fn laid(hops: Str) -> Meadow {
+  var meadow = Meadow.new()
+  for letter in hops.bytes {
+    heading = Heading.all.first_where(each => each.name[0] == letter.lower_ascii())
+      else panic("not a heading")
+    meadow.hop(heading, if letter is 'a'..='z' { :over } else { :under })
+  }
+
+  meadow
+}
+
+// A long random walk that likes to cross its rope. It steps back out of dead ends.
+pub fn wandered(seed: u64) -> Meadow {
+  var rng = random.new(seed), meadow = Meadow.new(), past = List<Meadow>()
+  for _ in 0..rng.below(150) {
+    open = Heading.all.filter(heading => meadow.ahead(heading) is not :blocked(_))
+    across = open.filter(heading => meadow.ahead(heading) is :strand)
+    if (rng.choice(across) else rng.choice(open)) is some(heading) {
+      past.push(meadow)
+      for _ in 0..=rng.below(5) {
+        if meadow.ahead(heading) is :blocked(_) { break }
+        meadow.hop(heading, Level.all[rng.below(2)])
+      }
+    } else {
+      for _ in 0..=rng.below(4) { meadow = past.pop() else break }
+    }
+  }
+
+  meadow
+}
+
+// Spells a tangle as its passes, such as "o1 u1".
+pub fn spelled(tangle: Tangle) -> Text {
+  tangle.passes().map(pass => "{pass.level.name[..1]}{pass.crossing.number}").join(" ")
+}

@@ -1,0 +1,165 @@
+// The meadow, and the rope that the rabbit lays in it.
+import ./tangle { Crossing, Hand, Level, Tangle, are_separate }
+
+pub const width = 12
+pub const height = 7
+
+pub type Column = Int where 0 <= it < width
+pub type Row = Int where 0 <= it < height
+
+// Columns count from the west, and rows from the north.
+pub data Spot { column: Column, row: Row }
+
+// The tree stands against the hedge, so that the rope can never circle its own end.
+pub const tree = Spot { column: 0, row: 3 }
+
+pub table Heading | columns: Int | rows: Int | to_left: Heading {
+  north           | 0            | -1        | :west
+  east            | 1            | 0         | :north
+  south           | 0            | 1         | :east
+  west            | -1           | 0         | :south
+}
+
+pub fn Heading.is_across(self, other: Heading) -> Bool {
+  @to_left == other or other.to_left == self
+}
+
+// Returns none at the hedge.
+pub fn Spot.next(self, heading: Heading) -> Spot? {
+  Spot { column: try Column.of(@column + heading.columns), row: try Row.of(@row + heading.rows) }
+}
+
+// The rope at one spot, and the way that it was heading as it arrived. The level only matters where
+// another visit shares the spot.
+pub data Visit { spot: Spot, heading: Heading, level: Level }
+
+// The rope starts at the tree and ends at the rabbit.
+pub type Meadow { pub readonly rope: List<Visit> }
+  claim @rope.size >= 1
+  // There are only two levels, so this also says that no third strand joins a crossing.
+  claim every i, a in @rope {
+    every j, b in @rope {
+      if i != j and a.spot == b.spot { a.level != b.level }
+    }
+  }
+
+pub fn Meadow.new() -> Meadow {
+  Meadow { rope: [Visit { spot: tree, heading: :east, level: :under }] }
+}
+
+pub fn Meadow.rabbit(self) -> Spot { @rope[@rope.size - 1].spot }
+
+// `own_trail` means that the rope would lie along itself, and `bend` that it would touch itself at
+// a corner. Neither would make a clear crossing.
+pub type Obstacle = hedge | tree | own_trail | bend
+
+type Ground = grass | strand(at: Size) | blocked(Obstacle)
+
+// What a rabbit with this heading finds at a spot.
+fn Meadow.ground(self, spot: Spot, heading: Heading) -> Ground {
+  at = @rope.find_where(visit => visit.spot == spot) else return :grass
+  if at == 0 { return :blocked(:tree) }
+  if @rope[at + 1..].any(visit => visit.spot == spot) { return :blocked(:own_trail) }
+
+  onward = @rope.get(at + 1) else return :blocked(:own_trail)
+  if onward.spot == @rabbit() { return :blocked(:own_trail) }
+  if onward.heading != @rope[at].heading { return :blocked(:bend) }
+  if heading.is_across(onward.heading) { :strand(at) } else { :blocked(:own_trail) }
+}
+
+pub type Ahead = grass | strand | blocked(Obstacle)
+
+// What the next hop would meet. A strand only counts if there's grass somewhere straight beyond it,
+// so that the rabbit is never stranded on top of its rope.
+pub fn Meadow.ahead(self, heading: Heading) -> Ahead {
+  var spot = @rabbit(), has_strand = false
+  loop {
+    spot = spot.next(heading) else return :blocked(:hedge)
+    match @ground(spot, heading) {
+      :grass => return if has_strand { :strand } else { :grass }
+      :strand(_) => has_strand = true
+      :blocked(obstacle) => return :blocked(obstacle)
+    }
+  }
+}
+
+// Moves the rabbit one spot. If a strand lies there, the rabbit passes it on the given level.
+pub fn Meadow.hop(edit self, heading: Heading, level: Level) {
+  claim if fails { @rope == old @rope }
+  claim succeeds == ((old self).ahead(heading) is not :blocked(_))
+  claim if succeeds {
+    @rope.size == (old @rope).size + 1
+      and (old self).rabbit().next(heading) == @rabbit()
+      and @rope[@rope.size - 1].level == level
+  }
+
+  // The rope stays where it lay, and no earlier choice changes.
+  claim every at, visit in old @rope {
+    @rope[at].spot == visit.spot
+      and @rope[at].heading == visit.heading
+      and (@rope[at].level == visit.level or not (old self).is_crossed(at))
+  }
+
+  if @ahead(heading) is :blocked(obstacle) { fail obstacle }
+  spot = @rabbit().next(heading) else fail Obstacle.hedge
+  match @ground(spot, heading) {
+    :grass => {}
+    :strand(at) => @rope[at].level = level.opposite
+    :blocked(obstacle) => fail obstacle
+  }
+
+  @rope.push(Visit { spot, heading, level })
+}
+
+// Whether another strand shares the spot where the rope is after this many hops.
+pub fn Meadow.is_crossed(self, at: Size) -> Bool {
+  require at < @rope.size
+
+  spot = @rope[at].spot
+  @rope[..at].any(visit => visit.spot == spot) or @rope[at + 1..].any(visit => visit.spot == spot)
+}
+
+fn hand_of(upper: Heading, lower: Heading) -> Hand {
+  if upper.to_left == lower { :right } else { :left }
+}
+
+// The crossing's two strands really meet, and lie on the levels that it says.
+spec fn Meadow.is_true_to(self, crossing: Crossing) -> Bool {
+  crossing.over_at < @rope.size
+    and crossing.under_at < @rope.size
+    and @rope[crossing.over_at].spot == @rope[crossing.under_at].spot
+    and @rope[crossing.over_at].level == :over
+    and @rope[crossing.under_at].level == :under
+}
+
+// If the rope came back to an earlier spot after `later` hops, one of the crossings says so.
+spec fn Meadow.is_recorded(self, later: Int, crossings: [Crossing]) -> Bool {
+  every earlier, visit in @rope {
+    if earlier < later < @rope.size and visit.spot == @rope[later].spot {
+      any crossing in crossings { crossing.over_at == later or crossing.under_at == later }
+    }
+  }
+}
+
+// The rope's crossings, numbered from 1 in the order that the rabbit made them.
+pub fn Meadow.tangle(self) -> Tangle {
+  claim every crossing in result.crossings { @is_true_to(crossing) }
+  claim every later in 0..@rope.size { @is_recorded(later, result.crossings) }
+
+  var crossings = List<Crossing>()
+  for later, visit in @rope {
+    invariant are_separate(crossings)
+    invariant every crossing in crossings {
+      @is_true_to(crossing) and crossing.over_at < later and crossing.under_at < later
+    }
+
+    invariant every done in 0..later { @is_recorded(done, crossings) }
+
+    earlier = @rope[..later].find_where(other => other.spot == visit.spot) else continue
+    (over_at, under_at) = if visit.level is :over { (later, earlier) } else { (earlier, later) }
+    hand = hand_of(@rope[over_at].heading, @rope[under_at].heading)
+    crossings.push(Crossing { number: crossings.size + 1, over_at, under_at, hand })
+  }
+
+  Tangle.new(crossings)
+}
