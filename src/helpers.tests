@@ -3,10 +3,10 @@ import random
 import ./meadow { Heading, Meadow }
 import ./tangle { Level, Tangle }
 
-// Lays a rope from one letter for each hop, such as "eenwS". A capital goes under a strand.
+// Lays a rope from one letter for each hop, such as "ee n w Ss". A capital goes under a strand.
 pub fn laid(hops: Str) -> Meadow {
   var meadow = Meadow.new()
-  for letter in hops.bytes {
+  for letter in hops.replace(" ", "").bytes {
     heading = Heading.all.first_where(each => each.name[0] == letter.lower_ascii())
       else panic("not a heading")
     meadow.hop(heading, if letter is 'a'..='z' { :over } else { :under })
@@ -39,3 +39,6 @@ pub fn wandered(seed: u64) -> Meadow {
 pub fn spelled(tangle: Tangle) -> Text {
   tangle.passes().map(pass => "{pass.level.name[..1]}{pass.crossing.number}").join(" ")
 }
+
+pub const overhand = "eeeeee nn www ssss ee nNn eeee"  // It's right-handed.
+pub const figure_eight = "eeeeeeee nn www ssss ww nNn eee Sss"

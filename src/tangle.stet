@@ -50,3 +50,98 @@ pub fn Tangle.passes(self) -> List<Pass> {
 
   passes.sorted_by(pass => pass.at())
 }
+
+// A loop is a strand that crosses itself. An overlap is one strand lying on another, which it
+// crosses and at once crosses back. These are Reidemeister's first two moves.
+pub type Slip = curl(Crossing) | overlap(Crossing, Crossing)
+
+pub fn Slip.frees(self, crossing: Crossing) -> Bool {
+  match self {
+    :curl(only) => crossing == only
+    :overlap(first, second) => crossing == first or crossing == second
+  }
+}
+
+// Nothing lies on or under the rope between these two points.
+spec fn is_bare(crossings: [Crossing], a: Int, b: Int) -> Bool {
+  every other in crossings {
+    not (a < other.over_at < b or b < other.over_at < a)
+      and not (a < other.under_at < b or b < other.under_at < a)
+  }
+}
+
+// What a real rope can do. Two crossings of one hand are a full twist, and not an overlap.
+pub spec fn can_slip(crossings: [Crossing], slip: Slip) -> Bool {
+  match slip {
+    :curl(only) => crossings.has(only) and is_bare(crossings, only.over_at, only.under_at)
+    :overlap(first, second) => crossings.has(first)
+      and crossings.has(second)
+      and first.hand != second.hand
+      and is_bare(crossings, first.over_at, second.over_at)
+      and is_bare(crossings, first.under_at, second.under_at)
+  }
+}
+
+pub spec fn is_stuck(crossings: [Crossing]) -> Bool {
+  every a in crossings {
+    not can_slip(crossings, :curl(a))
+      and every b in crossings { not can_slip(crossings, :overlap(a, b)) }
+  }
+}
+
+fn Tangle.are_neighbors(self, a: Size, b: Size) -> Bool {
+  claim result == is_bare(@crossings, a, b)
+
+  (from, to) = (min(a, b), max(a, b))
+  not @crossings.any(other => from < other.over_at < to or from < other.under_at < to)
+}
+
+fn Tangle.next_slip(self) -> Slip? {
+  claim if result is some(slip) { can_slip(@crossings, slip) } else { is_stuck(@crossings) }
+
+  for first in @crossings {
+    if @are_neighbors(first.over_at, first.under_at) { return :curl(first) }
+    for second in @crossings {
+      if first.hand != second.hand
+          and @are_neighbors(first.over_at, second.over_at)
+          and @are_neighbors(first.under_at, second.under_at) {
+        return :overlap(first, second)
+      }
+    }
+  }
+
+  none
+}
+
+// The slips in the order that they happened, and the tangle that they left.
+pub data Pull { slips: List<Slip>, remains: Tangle }
+
+// The crossings that are left once these slips have happened.
+pub spec fn after(crossings: [Crossing], slips: [Slip]) -> [Crossing] {
+  slip = slips.last() else return crossings
+  after(crossings, slips[..slips.size - 1]).filter(crossing => not slip.frees(crossing))
+}
+
+// Each slip was possible when its turn came.
+pub spec fn can_all_slip(crossings: [Crossing], slips: [Slip]) -> Bool {
+  slip = slips.last() else return true
+  earlier = slips[..slips.size - 1]
+  can_all_slip(crossings, earlier) and can_slip(after(crossings, earlier), slip)
+}
+
+pub fn Tangle.pull(self) -> Pull {
+  claim can_all_slip(@crossings, result.slips)
+  claim result.remains.crossings == after(@crossings, result.slips)
+  claim is_stuck(result.remains.crossings)
+  claim terminates
+
+  var slips = List<Slip>(), remains = self
+  loop {
+    invariant can_all_slip(@crossings, slips) and remains.crossings == after(@crossings, slips)
+    decreases remains.crossings.size
+
+    slip = remains.next_slip() else return Pull { slips, remains }
+    remains = Tangle { crossings: remains.crossings.filter(crossing => not slip.frees(crossing)) }
+    slips.push(slip)
+  }
+}
