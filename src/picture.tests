@@ -1,0 +1,38 @@
+import ./helpers { figure_eight, laid, wandered }
+
+test "the map shows the rope, its gaps and the crossings' numbers" {
+  expect draw(laid(figure_eight), Spot { column: 6, row: 6 }).join("\n") == """
+    ##### thistles ######## clover ####### buttercups #####
+    ##  ·   ·   ·   ·   ·   ·   ·   ·   ·   ·   ·   ·    ##      north
+    ##                                                   ##   west + east
+    ##  ·   ·   ·   ·   ·   ╭───────────╮   ·   ·   ·    ##      south
+    ##                      ╵3          │                ##
+    ##  ·   ·   ·   ╭───────────╮   ·   │   ·   ·   ·    ##   T  the tree
+    ##              ╵2      ╷1  ╵4      │                ##   R  the rabbit
+    ##  T────────────────── │ ──────────╯   ·   ·   ·    ##
+    ##              ╷       │   ╷                        ##
+    ##  ·   ·   ·   │   ·   │   │   ·   ·   ·   ·   ·    ##
+    ##              │       │   │                        ##
+    ##  ·   ·   ·   ╰───────╯   R   ·   ·   ·   ·   ·    ##
+    ##                                                   ##
+    ##  ·   ·   ·   ·   ·   ·   ?   ·   ·   ·   ·   ·    ##
+    ####### ferns ######### daisies ###### dandelions #####
+    """
+}
+
+test "at each crossing, the upper strand is drawn whole and the lower one has gaps" (seed: u64) {
+  meadow = wandered(seed)
+  rows = draw(meadow, none).map(line => line.char_list())
+  for crossing in meadow.tangle().crossings {
+    upper = meadow.rope[crossing.over_at]
+    if upper.spot == meadow.rabbit() { continue }
+
+    (x, y) = (4 * upper.spot.column + 4, 2 * upper.spot.row + 1)
+    across = "{rows[y][x - 1]}{rows[y][x]}{rows[y][x + 1]}"
+    if upper.heading is :east | :west {
+      expect across == "───" and rows[y - 1][x] is '╵' | '╎' and rows[y + 1][x] is '╷' | '╎'
+    } else {
+      expect across == " │ " and rows[y - 1][x] is '│' | '╷' and rows[y + 1][x] is '│' | '╵'
+    }
+  }
+}

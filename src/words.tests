@@ -1,0 +1,43 @@
+// Spells a tale's actions, such as "east 3, over".
+fn actions(line: Str) -> Text {
+  :tale(tale) = read(line) else return "not a tale"
+  tale
+    .map(action => match action {
+      :run(heading, hops) => "{heading.name} {hops}"
+      :choose(level) => "{level.name}"
+      :pull => "pull"
+    })
+    .join(", ")
+}
+
+test actions {
+  "east 3 north under"                    => "east 3, north 1, under"
+  "E3 n2 O u"                             => "east 3, north 2, over, under"
+  "3 east 2 north"                        => "east 3, north 2"
+  "east, 3 north"                         => "east 1, north 3"
+  "east and then three hops to the north" => "east 1, north 3"
+  "up, left 2"                            => "north 1, west 2"
+  "up up right"                           => "north 1, north 1, east 1"
+  "One day, Bramble's nose led her east for six hops." => "east 6"
+  "She comes up out of her hole, runs south 2 and dives right under!" => "south 2, under"
+  "“Carrots!” she cries, and tugs"        => "pull"
+  " Look. "                               => "not a tale"
+}
+
+test "a line that can't be followed is refused whole" {
+  expect read("carrots") fails :no_action
+  expect read("east 2, nrth 3") fails :stray_number
+  expect read("east 2.5") fails :stray_number
+  for count in ["0", "zero", "-3", "3x", "99999999999999999999"] {
+    expect read("north, east {count}") fails :bad_number
+  }
+}
+
+test "a tale reads back as it was told" (runs: List<(Heading, Hops)>) {
+  tale = runs.map(((heading, hops)) => "{heading.name} {hops}, ").join("") + "pull"
+  expect actions(tale) == tale
+}
+
+test "no line makes the reader panic" (line: Text) {
+  _ = read(line) catch _ {}
+}
