@@ -111,6 +111,16 @@ pub fn Meadow.hop(edit self, heading: Heading, level: Level) {
   @rope.push(Visit { spot, heading, level })
 }
 
+// Takes back the last hop. Returns false at the tree.
+pub fn Meadow.step_back(edit self) -> Bool {
+  claim result == ((old @rope).size > 1)
+  claim @rope == (old @rope)[..max((old @rope).size - 1, 1)]
+
+  if @rope.size == 1 { return false }
+  _ = @rope.pop()
+  true
+}
+
 // Whether another strand shares the spot where the rope is after this many hops.
 pub fn Meadow.is_crossed(self, at: Size) -> Bool {
   require at < @rope.size

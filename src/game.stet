@@ -1,0 +1,118 @@
+// One sitting: each line that the learner types goes in, and the lines to print come out.
+import ./meadow { Meadow }
+import ./outing { Outing }
+import ./picture
+import ./words { Action }
+
+pub type Game {
+  outing: Outing = Outing.new(Meadow.new()),
+  // The rest of a tale that the rabbit interrupted with a question.
+  held: List<Action> = [],
+  pub readonly is_over: Bool = false,
+}
+
+pub fn Game.new() -> Game { Game {} }
+
+const welcome = """
+  WHERE THE RABBIT WENT
+
+  A rope is tied to an old tree, and a rabbit has the other end in its teeth. You tell the tale of where it goes, and whether it goes over or under its rope. Then it runs down its hole and pulls. What will be left?
+
+  Try "east 4, north 2, west 2, south 4", and then "pull". Or say "help".
+  """
+
+const help = """
+  Tell the tale in your own words, a little or a lot on each line:
+    east 3, north two    hop that way (or just e3 n2)
+    over, under          cross the rope, after the run that meets it (or o, u)
+    pull                 hold both ends, and pull the rope tight
+  These go on a line of their own:
+    back, back 3         take back some hops
+    look                 show the meadow
+    quit                 go home
+  """
+
+pub fn Game.opening(self) -> List<Text> {
+  var lines = welcome.lines().map(line => "{line}")
+  @show(edit lines)
+  lines
+}
+
+pub fn Game.reply(edit self, line: Str) -> List<Text> {
+  var lines = List<Text>()
+  @obey(line, edit lines) catch puzzle { lines.push(puzzle.message) }
+  if @outing.asking_at() is some(spot) and not @is_over {
+    lines.push("The rope lies across the way in the {picture.patch_at(spot)}. Over or under?")
+  }
+
+  lines
+}
+
+fn Game.obey(edit self, line: Str, edit lines: List<Text>) {
+  match words.read(line) {
+    :tale(actions) => @tell(actions, edit lines)
+    :back(hops) => @go_back(hops, edit lines)
+    :look => @show(edit lines)
+    :help => for row in help.lines() { lines.push(row) }
+    :quit => {
+      lines.push("The rabbit coils up its rope and goes home.")
+      @is_over = true
+    }
+  }
+}
+
+fn Game.show(self, edit lines: List<Text>) {
+  lines.push("")
+  lines.append(picture.draw(@outing.meadow, @outing.asking_at()))
+}
+
+// While the rabbit is asking, a plain "back" only takes back the question.
+fn Game.go_back(edit self, hops: words.Hops, edit lines: List<Text>) {
+  was_asking = @outing.asking_at() is not none
+  @drop_question(edit lines)
+  if not was_asking or hops > 1 { @outing.go_back(hops, edit lines) }
+  @show(edit lines)
+}
+
+fn Game.drop_question(edit self, edit lines: List<Text>) {
+  @held.clear()
+  @outing.think_again(edit lines)
+}
+
+// An answer lets an interrupted tale go on. Anything else means that the learner has changed plans.
+fn Game.tell(edit self, actions: [Action], edit lines: List<Text>) {
+  answers = actions.find_where(action => action is not :choose(_)) else actions.size
+  if answers == 0 { @drop_question(edit lines) }
+
+  plan = actions[..answers] + replace(edit @held, []) + actions[answers..]
+  for at, action in plan {
+    if @outing.asking_at() is not none and action is not :choose(_) {
+      @held = copy plan[at..]
+      break
+    }
+
+    if not @act(action, edit lines) {
+      if at + 1 < plan.size {
+        lines.push("The rest of that tale will have to be told again.")
+      }
+
+      break
+    }
+  }
+
+  @show(edit lines)
+}
+
+// Returns false if the action couldn't be finished.
+fn Game.act(edit self, action: Action, edit lines: List<Text>) -> Bool {
+  match action {
+    :run(heading, hops) => @outing.run(heading, hops, edit lines)
+    :choose(level) => @outing.choose(level, edit lines)
+    :pull => @pull(edit lines)
+  }
+}
+
+fn Game.pull(edit self, edit lines: List<Text>) -> Bool {
+  lines.push("The rabbit hasn't learned to pull yet.")
+  false
+}

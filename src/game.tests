@@ -1,0 +1,61 @@
+import ./helpers { spelled }
+import ./meadow { Spot }
+
+fn after(lines: [Str]) -> Game {
+  var game = Game.new()
+  for line in lines { _ = game.reply(line) }
+  game
+}
+
+// What the rabbit says to the last line, without the map.
+fn said(lines: [Str]) -> Text {
+  var game = after(lines[..lines.size - 1])
+  game.reply(lines[lines.size - 1])
+    .filter(line => not line.is_empty() and not line.starts_with("#"))
+    .join("\n")
+}
+
+fn crossings(game: Game) -> Text { spelled(game.outing.meadow.tangle()) }
+
+test "the rabbit asks at a crossing, and then goes on with the tale" {
+  tale = "e4 n2 w2 s4 e3"
+  expect said([tale]).ends_with("The rope lies across the way in the thistles. Over or under?")
+  expect said([tale, "help"]).ends_with("Over or under?")
+  expect said([tale, "look", "under"]) == """
+    The rabbit wriggles UNDER the rope in the thistles. That's crossing 1.
+    The rabbit takes 2 hops south, into the ferns.
+    The rabbit takes 3 hops east, into the daisies.
+    """
+}
+
+test "a run that ends on a strand goes on to the grass, and asks about each strand" {
+  game = after(["e3 n w2 n e s", "over", "under"])
+  expect crossings(game) == "o2 u1 o1 u2"
+  expect game.outing.meadow.rabbit() == Spot { column: 2, row: 4 }
+}
+
+test "a new direction, or a step back, drops the question and the rest of the tale" {
+  before = after(["e3 n w2 n e"]).outing.meadow
+  expect after(["e3 n w2 n e s4 e", "over", "back"]).outing.meadow.rope.map(visit => visit.spot)
+    == before.rope.map(visit => visit.spot)
+
+  game = after(["e3 n w2 n e s4 e", "over", "north"])
+  expect crossings(game) == "" and game.outing.meadow.rabbit() == Spot { column: 2, row: 0 }
+}
+
+test "going back never leaves the rabbit on its rope" {
+  expect said(["e2 n w s2 over", "back"]) == "The rabbit backs up 2 hops, gathering in the rope."
+  expect said(["e2", "back 9223372036854775807"])
+    == "The rabbit backs up 2 hops, gathering in the rope."
+  expect said(["back"]) == "The rabbit is already at the tree."
+}
+
+test "a tale stops where it's blocked" {
+  expect said(["north 9223372036854775807, east"]) == """
+    The rabbit takes 3 hops north, through the thistles.
+    The rabbit can't go on north: the hedge leaves no room.
+    The rest of that tale will have to be told again.
+    """
+  expect said(["over"]).starts_with("There's no rope to go over just here.")
+  expect after(["east 2, nrth 3"]).outing.meadow.rope.size == 1
+}

@@ -1,0 +1,104 @@
+// The rabbit's run through the meadow, which pauses whenever it has to ask "over or under?".
+import ./meadow { Heading, Meadow, Obstacle, Spot }
+import ./picture { patch_at }
+import ./tangle { Level }
+import ./words { Hops }
+
+// The rabbit has met its rope, with this much of its run still to go.
+data Question { heading: Heading, hops: Hops }
+
+pub type Outing { pub readonly meadow: Meadow, question: Question? = none }
+
+pub fn Outing.new(take meadow: Meadow) -> Outing { Outing { meadow } }
+
+// The spot where the rabbit has to be told over or under, if it's waiting for that.
+pub fn Outing.asking_at(self) -> Spot? { @meadow.rabbit().next((try @question).heading) }
+
+table excuse(obstacle: Obstacle) -> Str {
+  :hedge     => "the hedge leaves no room"
+  :tree      => "the tree is in the way"
+  :own_trail => "the rope would lie along itself"
+  :bend      => "the rope bends there, and it can only be crossed where it lies straight"
+}
+
+// Hops until the run is over or a strand is in the way. Returns false if something blocked it.
+pub fn Outing.run(edit self, heading: Heading, hops: Hops, edit lines: List<Text>) -> Bool {
+  var done = 0
+  while done < hops and @meadow.ahead(heading) is :grass {
+    @meadow.hop(heading, :under) catch _ { panic("there was grass ahead") }
+    done += 1
+  }
+
+  if done > 0 {
+    lines.push("The rabbit takes {done.with_noun("hop", "hops")} {heading.name}, {@scenery(done)}.")
+  }
+
+  left = Hops.of(hops - done) else return true
+  if @meadow.ahead(heading) is :blocked(obstacle) {
+    lines.push("The rabbit can't go on {heading.name}: {excuse(obstacle)}.")
+    return false
+  }
+
+  @question = Question { heading, hops: left }
+  true
+}
+
+fn Outing.scenery(self, hops: Size) -> Text {
+  before = patch_at(@meadow.rope[@meadow.rope.size - 1 - hops].spot)
+  now = patch_at(@meadow.rabbit())
+  if now == before { "through the {now}" } else { "into the {now}" }
+}
+
+// Answers the rabbit's question, and finishes its run. Returns false if something blocked it.
+pub fn Outing.choose(edit self, level: Level, edit lines: List<Text>) -> Bool {
+  Question { heading, hops } = @question.take() else {
+    lines.push(
+      "There's no rope to go {level.name} just here. Send the rabbit across its trail first."
+    )
+    return false
+  }
+
+  @meadow.hop(heading, level) catch _ { panic("there was a strand ahead") }
+  verb = match level {
+    :over => "leaps OVER"
+    :under => "wriggles UNDER"
+  }
+
+  number = @meadow.tangle().crossings.size
+  lines.push(
+    "The rabbit {verb} the rope in the {patch_at(@meadow.rabbit())}. That's crossing {number}."
+  )
+
+  // A crossing isn't finished until the rabbit is off the rope, so it always takes one more hop.
+  @run(heading, max(hops - 1, 1), edit lines)
+}
+
+// Drops the question. A rabbit that was partway across several strands goes back to the grass.
+pub fn Outing.think_again(edit self, edit lines: List<Text>) {
+  if @question.take() is none { return }
+
+  @step_off_rope()
+  lines.push("The rabbit thinks better of crossing there.")
+}
+
+fn Outing.step_off_rope(edit self) {
+  while @meadow.is_crossed(@meadow.rope.size - 1) { _ = @meadow.step_back() }
+}
+
+// Retraces the last hops, and as many more as it takes to end on grass.
+pub fn Outing.go_back(edit self, hops: Hops, edit lines: List<Text>) {
+  before = @meadow.rope.size
+  for _ in 0..hops {
+    if not @meadow.step_back() { break }
+  }
+
+  @step_off_rope()
+  taken = before - @meadow.rope.size
+  lines.push(
+    if taken == 0 {
+      "The rabbit is already at the tree."
+    } else {
+      "The rabbit backs up {taken.with_noun("hop", "hops")}, gathering in the rope."
+    }
+  )
+}
