@@ -1,7 +1,9 @@
 // One sitting: each line that the learner types goes in, and the lines to print come out.
+import ./fence { is_fenced_in }
 import ./meadow { Meadow }
 import ./outing { Outing }
 import ./picture
+import ./report
 import ./words { Action }
 
 pub type Game {
@@ -100,7 +102,8 @@ fn Game.tell(edit self, actions: [Action], edit lines: List<Text>) {
     }
   }
 
-  @show(edit lines)
+  // An empty meadow would only push the story of a pull off the screen.
+  if @outing.meadow.rope.size > 1 { @show(edit lines) }
 }
 
 // Returns false if the action couldn't be finished.
@@ -112,7 +115,25 @@ fn Game.act(edit self, action: Action, edit lines: List<Text>) -> Bool {
   }
 }
 
+// Ends the adventure, and starts the next with a fresh rope.
 fn Game.pull(edit self, edit lines: List<Text>) -> Bool {
-  lines.push("The rabbit hasn't learned to pull yet.")
-  false
+  meadow = @outing.meadow
+  if meadow.rope.size == 1 {
+    lines.push("There's nothing to pull yet. Send the rabbit out into the meadow first.")
+    return false
+  }
+
+  if is_fenced_in(meadow) {
+    lines.push(
+      "The rabbit is fenced in by its own rope, and can't reach its hole. Lead it out across the rope, or go back."
+    )
+    return false
+  }
+
+  @show(edit lines)
+  lines.push("")
+  lines.append(report.tell(meadow, meadow.tangle().pull()))
+  lines.extend(["", "The rabbit is back at the tree with a fresh rope."])
+  @outing = Outing.new(Meadow.new())
+  true
 }

@@ -59,3 +59,24 @@ test "a tale stops where it's blocked" {
   expect said(["over"]).starts_with("There's no rope to go over just here.")
   expect after(["east 2, nrth 3"]).outing.meadow.rope.size == 1
 }
+
+test "each loop and overlap is narrated as it slips away" {
+  story = said(["e8 n2 w3 s4 over w2 n3 over e3 over s3 under, pull"])
+  expect story.ends_with("""
+    With 4 crossings behind it, the rabbit dives down its hole, digs in its heels and PULLS.
+    At crossings 1 and 2, one strand only lies on top of the other. It slithers off with a hiss.
+    The loop at crossing 3, in the clover, gives one twirl and disappears.
+    The loop at crossing 4, in the clover, closes like a sleepy eye and pops out.
+    "Nothing held! My rope runs straight from the tree to the hole."
+    The rabbit is back at the tree with a fresh rope.
+    """)
+}
+
+test "a pull needs some rope, and a way to the hole" {
+  expect said(["pull"]).starts_with("There's nothing to pull yet.")
+
+  fenced = "e5 n2 w3 s3 over e n2 under"
+  expect said([fenced, "pull"]).starts_with("The rabbit is fenced in")
+  expect after([fenced, "pull"]).outing.meadow == after([fenced]).outing.meadow
+  expect said([fenced, "n2 over pull"]).contains("PULLS")
+}

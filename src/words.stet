@@ -99,7 +99,9 @@ fn read_clause(clause: [Text]) -> List<Action> {
     }
   }
 
-  actions
+  // In "she pulls the rope east", the rabbit is only dragging it along.
+  last_run = actions.find_last_where(action => action is :run(_, _)) else return actions
+  actions[..last_run].filter(action => action is not :pull) + actions[last_run..]
 }
 
 fn is_direction(word: Text) -> Bool {

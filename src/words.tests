@@ -21,6 +21,7 @@ test actions {
   "One day, Bramble's nose led her east for six hops." => "east 6"
   "She comes up out of her hole, runs south 2 and dives right under!" => "south 2, under"
   "“Carrots!” she cries, and tugs"        => "pull"
+  "she pulls the rope east 3 and pulls"   => "east 3, pull"
   " Look. "                               => "not a tale"
 }
 
