@@ -1,5 +1,6 @@
 // One sitting: each line that the learner types goes in, and the lines to print come out.
 import ./fence { is_fenced_in }
+import ./journal { Adventure }
 import ./meadow { Meadow }
 import ./outing { Outing }
 import ./picture
@@ -10,6 +11,7 @@ pub type Game {
   outing: Outing = Outing.new(Meadow.new()),
   // The rest of a tale that the rabbit interrupted with a question.
   held: List<Action> = [],
+  adventures: List<Adventure> = [],
   pub readonly is_over: Bool = false,
 }
 
@@ -31,6 +33,7 @@ const help = """
   These go on a line of their own:
     back, back 3         take back some hops
     look                 show the meadow
+    adventures           list the adventures so far
     quit                 go home
   """
 
@@ -55,6 +58,7 @@ fn Game.obey(edit self, line: Str, edit lines: List<Text>) {
     :tale(actions) => @tell(actions, edit lines)
     :back(hops) => @go_back(hops, edit lines)
     :look => @show(edit lines)
+    :adventures => lines.append(journal.list(@adventures))
     :help => for row in help.lines() { lines.push(row) }
     :quit => {
       lines.push("The rabbit coils up its rope and goes home.")
@@ -132,7 +136,11 @@ fn Game.pull(edit self, edit lines: List<Text>) -> Bool {
 
   @show(edit lines)
   lines.push("")
-  lines.append(report.tell(meadow, meadow.tangle().pull()))
+  pull = meadow.tangle().pull()
+  adventure = Adventure.new(meadow, pull.remains)
+  lines.append(report.tell(meadow, pull))
+  lines.push(journal.compare(@adventures, adventure))
+  @adventures.push(adventure)
   lines.extend(["", "The rabbit is back at the tree with a fresh rope."])
   @outing = Outing.new(Meadow.new())
   true

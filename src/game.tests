@@ -68,6 +68,7 @@ test "each loop and overlap is narrated as it slips away" {
     The loop at crossing 3, in the clover, gives one twirl and disappears.
     The loop at crossing 4, in the clover, closes like a sleepy eye and pops out.
     "Nothing held! My rope runs straight from the tree to the hole."
+    "That was adventure 1. Tell me another, and I'll compare them."
     The rabbit is back at the tree with a fresh rope.
     """)
 }
@@ -79,4 +80,22 @@ test "a pull needs some rope, and a way to the hole" {
   expect said([fenced, "pull"]).starts_with("The rabbit is fenced in")
   expect after([fenced, "pull"]).outing.meadow == after([fenced]).outing.meadow
   expect said([fenced, "n2 over pull"]).contains("PULLS")
+}
+
+test "the rabbit describes what's left, and warns about it" {
+  expect said(["e6 n2 w3 s4 over e2 n3 under e4 over pull"]).contains("""
+    The rope creaks, but nothing slips.
+    "3 crossings are left. From the tree, my rope goes under 1, over 2, under 3, over 1, under 2, over 3."
+    "The tangle weaves over and under by turns. Every crossing twists to the right. It looks like what sailors call a right-handed overhand."
+    {report.caution}
+    """)
+}
+
+test "each pull is remembered, and compared with the earlier ones" {
+  tales = ["e2 n w s2 over pull", "e6 n2 w3 s4 over e2 n3 under e4 over pull"]
+  expect said(tales).contains("That was adventure 2. No earlier adventure left this pattern")
+  expect said([tales[0], tales[1], "adventures"]) == """
+    Adventure 1 took 6 hops, made 1 crossing and pulled straight.
+    Adventure 2 took 24 hops, made 3 crossings and left 3 crossings.
+    """
 }

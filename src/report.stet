@@ -1,6 +1,7 @@
 // The story of a pull.
 import ./meadow { Meadow }
 import ./picture { patch_at }
+import ./shape { Clump, Lookalike, Shape }
 import ./tangle { Crossing, Pull, Slip, Tangle }
 
 const straight = "\"Nothing held! My rope runs straight from the tree to the hole.\""
@@ -43,16 +44,61 @@ fn chant(tangle: Tangle) -> Text {
   tangle.passes().map(pass => "{pass.level.name} {pass.crossing.number}").join(", ")
 }
 
+table name_of(lookalike: Lookalike) -> Str {
+  :overhand(:right) => "a right-handed overhand"
+  :overhand(:left)  => "a left-handed overhand"
+  :figure_eight     => "a figure eight"
+}
+
+fn describe_clump(clump: Clump) -> Text {
+  weave = if clump.is_woven {
+    "weaves over and under by turns"
+  } else {
+    "has two overs or two unders in a row"
+  }
+
+  twist = match (clump.right_handed, clump.left_handed) {
+    (_, 0) => "Every crossing twists to the right."
+    (0, _) => "Every crossing twists to the left."
+    (right, left) => "Its twists go {right} to the right and {left} to the left."
+  }
+
+  looks = match clump.lookalike() {
+    some(lookalike) => "It looks like what sailors call {name_of(lookalike)}."
+    none => "I don't know a name for it."
+  }
+
+  "{weave}. {twist} {looks}"
+}
+
+fn describe(remains: Tangle) -> List<Text> {
+  var lines: List<Text> = [
+    "\"{remains.crossings.size} crossings are left. From the tree, my rope goes {chant(remains)}.\"",
+  ]
+
+  clumps = Shape.of(remains).clumps()
+  for at, clump in clumps {
+    subject = if clumps.size == 1 {
+      "The tangle"
+    } else {
+      "Clump {at + 1} of {clumps.size}, with {clump.size()} crossings,"
+    }
+
+    lines.push("\"{subject} {describe_clump(clump)}\"")
+  }
+
+  lines
+}
+
 pub fn tell(meadow: Meadow, pull: Pull) -> List<Text> {
   claim result.last() == if pull.remains.crossings.is_empty() { straight } else { caution }
 
   made = meadow.tangle().crossings.size
-  left = pull.remains.crossings.size
   var lines: List<Text> = [
     "With {made.with_noun("crossing", "crossings")} behind it, the rabbit dives down its hole, digs in its heels and PULLS.",
   ]
   lines.append(slip_lines(meadow, pull.slips))
-  if left == 0 {
+  if pull.remains.crossings.is_empty() {
     lines.extend(["", straight])
     return lines
   }
@@ -65,7 +111,7 @@ pub fn tell(meadow: Meadow, pull: Pull) -> List<Text> {
     }
   )
   lines.push("")
-  lines.push("\"{left} crossings are left. From the tree, my rope goes {chant(pull.remains)}.\"")
+  lines.append(describe(pull.remains))
   lines.push(caution)
   lines
 }

@@ -7,7 +7,7 @@ pub type Hops = Int where it >= 1
 
 pub type Action = run(Heading, Hops) | choose(Level) | pull
 
-pub type Request = tale(List<Action>) | back(Hops) | look | help | quit
+pub type Request = tale(List<Action>) | back(Hops) | look | adventures | help | quit
 
 pub table Puzzle | message: Str {
   no_action      | "The rabbit twitches an ear. Tell it which way to go, as in \"east 3\", or say \"help\"."
@@ -126,6 +126,7 @@ pub fn read(typed: Str) -> Request {
     [] | ["look"] | ["map"] => :look
     ["back" | "undo"] => :back(1)
     ["back" | "undo", count] if hops_named(count) is some(hops) => :back(hops)
+    ["adventures"] => :adventures
     ["help"] => :help
     ["quit"] | ["exit"] => :quit
     else => :tale(read_tale(line))

@@ -1,0 +1,100 @@
+// The adventures so far, and how a new one compares with them.
+import ./meadow { Meadow }
+import ./shape { Likeness, Shape }
+import ./tangle { Tangle }
+
+// The rope as it lay before the pull, and what the pull left.
+pub data Adventure { meadow: Meadow, shape: Shape, left: Size }
+
+pub fn Adventure.new(take meadow: Meadow, remains: Tangle) -> Adventure {
+  Adventure { meadow, shape: Shape.of(remains), left: remains.crossings.size }
+}
+
+fn Adventure.outcome(self) -> Text {
+  if @left == 0 { "pulled straight" } else { "left {@left} crossings" }
+}
+
+// The position of the first earlier adventure that's as alike as any, and how it's alike.
+fn closest(earlier: [Adventure], shape: Shape) -> (Size, Likeness)? {
+  claim if result is some((at, likeness)) {
+    at < earlier.size and shape.likeness(earlier[at].shape) == likeness
+  } else {
+    every adventure in earlier { shape.likeness(adventure.shape) is none }
+  }
+
+  var best: (Size, Likeness)? = none
+  for at, adventure in earlier {
+    likeness = shape.likeness(adventure.shape) else continue
+    if likeness is :same { return (at, likeness) }
+    if best is not some((_, known)) or Int(likeness) < Int(known) { best = (at, likeness) }
+  }
+
+  best
+}
+
+fn compare_shapes(earlier: [Adventure], latest: Adventure) -> Text {
+  (at, likeness) = closest(earlier, latest.shape) else {
+    if latest.left == 0 { return "That's the first time my rope has pulled straight." }
+    return "No earlier adventure left this pattern, though it could be an old tangle in disguise."
+  }
+
+  name = "adventure {at + 1}"
+  match likeness {
+    :same if latest.left == 0 => "My rope pulled straight in {name}, too."
+    :same => "I've seen this before! It's the very pattern that {name} left."
+    :turned => "It's the pattern that {name} left, only turned over or end for end."
+    :mirrored => "It's the mirror image of what {name} left, like my left ear and my right."
+    :rejoined => "If I joined its two ends, it would make the same ring as what {name} left."
+  }
+}
+
+fn is_same_path(a: Meadow, b: Meadow) -> Bool {
+  a.rope.size == b.rope.size and a.rope.map(visit => visit.spot) == b.rope.map(visit => visit.spot)
+}
+
+// The same path with other choices shows best what over and under are worth.
+fn compare_choices(earlier: [Adventure], latest: Adventure) -> Text? {
+  at = try earlier.find_last_where(adventure => is_same_path(adventure.meadow, latest.meadow))
+  before = earlier[at].meadow.tangle().crossings
+  changed = latest.meadow.tangle().crossings.filter(crossing => not before.has(crossing))
+  if changed.is_empty() {
+    return "I ran this very path in adventure {at + 1}, and made the same choices."
+  }
+
+  noun = if changed.size == 1 { "crossing" } else { "crossings" }
+  numbers = changed.map(crossing => "{crossing.number}").join(", ")
+  "I ran this very path in adventure {at + 1}, but chose the other way at {noun} {numbers}. That time, it {earlier[at].outcome()}."
+}
+
+fn compare_sizes(earlier: [Adventure], latest: Adventure) -> Text {
+  if earlier.all(adventure => adventure.left < latest.left) {
+    return "I've never had so many crossings left."
+  }
+
+  "My last adventure {earlier[earlier.size - 1].outcome()}."
+}
+
+// What the rabbit says of its latest adventure.
+pub fn compare(earlier: [Adventure], latest: Adventure) -> Text {
+  if earlier.is_empty() {
+    return "\"That was adventure 1. Tell me another, and I'll compare them.\""
+  }
+
+  history = compare_choices(earlier, latest) else compare_sizes(earlier, latest)
+  "\"That was adventure {earlier.size + 1}. {compare_shapes(earlier, latest)} {history}\""
+}
+
+pub fn list(adventures: [Adventure]) -> List<Text> {
+  if adventures.is_empty() {
+    return ["There are no adventures yet. Each one ends with a pull."]
+  }
+
+  var lines = List<Text>()
+  for at, adventure in adventures {
+    hops = (adventure.meadow.rope.size - 1).with_noun("hop", "hops")
+    made = adventure.meadow.tangle().crossings.size.with_noun("crossing", "crossings")
+    lines.push("Adventure {at + 1} took {hops}, made {made} and {adventure.outcome()}.")
+  }
+
+  lines
+}

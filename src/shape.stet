@@ -1,0 +1,100 @@
+// What a tangle looks like, wherever in the meadow it was made.
+import ./tangle { Hand, Level, Tangle }
+
+// One pass through a crossing. The crossing's other pass comes `reach` passes later, counting on
+// from the start of the list if it runs out.
+data Mark { reach: Int, level: Level, hand: Hand }
+
+pub type Shape { marks: List<Mark> }
+
+pub fn Shape.of(tangle: Tangle) -> Shape {
+  passes = tangle.passes()
+  marks = List.filled_by(passes.size, at => {
+    pass = passes[at]
+    other = passes.find_where(each => each.crossing == pass.crossing and each.level != pass.level)
+      else panic("a crossing has two passes")
+    Mark { reach: (other - at).floor_mod(passes.size), level: pass.level, hand: pass.crossing.hand }
+  })
+
+  Shape { marks }
+}
+
+pub type Lookalike = overhand(Hand) | figure_eight
+
+// A stretch of tangle with plain rope on each side of it. It's woven if the rope goes over and
+// under by turns.
+pub data Clump { right_handed: Size, left_handed: Size, is_woven: Bool }
+
+pub fn Clump.size(self) -> Int { @right_handed + @left_handed }
+
+// This is for a clump that has been pulled, since a loop would count as one of its crossings.
+pub fn Clump.lookalike(self) -> Lookalike? {
+  if not @is_woven { return none }
+
+  match (@right_handed, @left_handed) {
+    (3, 0) => :overhand(:right)
+    (0, 3) => :overhand(:left)
+    (2, 2) => :figure_eight
+    else => none
+  }
+}
+
+fn clump_of(marks: [Mark]) -> Clump {
+  Clump {
+    right_handed: marks.count(mark => mark.level is :over and mark.hand is :right),
+    left_handed: marks.count(mark => mark.level is :over and mark.hand is :left),
+    is_woven: marks.chunks_by(mark => mark.level).size == marks.size,
+  }
+}
+
+// The clumps, in order from the tree.
+pub fn Shape.clumps(self) -> List<Clump> {
+  var clumps = List<Clump>(), start = 0, end = 0
+  for at, mark in @marks {
+    end = max(end, (at + mark.reach) % @marks.size)
+    if at == end {
+      clumps.push(clump_of(@marks[start..at + 1]))
+      start = at + 1
+    }
+  }
+
+  clumps
+}
+
+// How two shapes can be alike, closest first. `turned` is the same one flipped over or end for end.
+// `rejoined` ones make the same ring if each has its two ends joined.
+pub type Likeness = same | turned | mirrored | rejoined
+
+// Lifting a tangle and laying it on its back swaps over and under, but no twist changes its hand.
+fn flipped(marks: [Mark]) -> List<Mark> {
+  marks.map(mark => Mark { ..mark, level: mark.level.opposite })
+}
+
+fn end_for_end(marks: [Mark]) -> List<Mark> {
+  marks.reversed().map(mark => Mark { ..mark, reach: marks.size - mark.reach })
+}
+
+fn mirrored(marks: [Mark]) -> List<Mark> {
+  marks.map(mark => Mark { ..mark, hand: mark.hand.opposite })
+}
+
+fn is_rotation(a: [Mark], b: [Mark]) -> Bool {
+  for cut in 1..a.size {
+    if a[cut..] == b[..a.size - cut] and a[..cut] == b[a.size - cut..] { return true }
+  }
+
+  false
+}
+
+// Shapes that aren't alike may still be one tangle, laid out in two ways.
+pub fn Shape.likeness(self, other: Shape) -> Likeness? {
+  if @marks.size != other.marks.size { return none }
+  if @marks == other.marks { return :same }
+
+  backward = end_for_end(@marks)
+  views = [copy @marks, flipped(@marks), flipped(backward), backward]
+  if views.has(other.marks) { return :turned }
+  if views.has(mirrored(other.marks)) { return :mirrored }
+  if views.any(view => is_rotation(view, other.marks)) { return :rejoined }
+  none
+}
