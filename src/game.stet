@@ -32,6 +32,9 @@ const help = """
     pull                 hold both ends, and pull the rope tight
   These go on a line of their own:
     back, back 3         take back some hops
+    flip 2               swap over and under at crossing 2
+    again, again 3       lay out the last adventure's rope, or the third's
+    new                  start over with a fresh rope
     look                 show the meadow
     adventures           list the adventures so far
     quit                 go home
@@ -57,6 +60,10 @@ fn Game.obey(edit self, line: Str, edit lines: List<Text>) {
   match words.read(line) {
     :tale(actions) => @tell(actions, edit lines)
     :back(hops) => @go_back(hops, edit lines)
+    :flip(number) => if @outing.flip(number, edit lines) { @show(edit lines) }
+    :again(number) => @lay_again(number else @adventures.size, edit lines)
+    :start_over =>
+      @start(Meadow.new(), "The rabbit is back at the tree with a fresh rope.", edit lines)
     :look => @show(edit lines)
     :adventures => lines.append(journal.list(@adventures))
     :help => for row in help.lines() { lines.push(row) }
@@ -70,6 +77,23 @@ fn Game.obey(edit self, line: Str, edit lines: List<Text>) {
 fn Game.show(self, edit lines: List<Text>) {
   lines.push("")
   lines.append(picture.draw(@outing.meadow, @outing.asking_at()))
+}
+
+fn Game.start(edit self, take meadow: Meadow, news: Str, edit lines: List<Text>) {
+  @outing = Outing.new(meadow)
+  @held.clear()
+  lines.push(news)
+  @show(edit lines)
+}
+
+fn Game.lay_again(edit self, number: Int, edit lines: List<Text>) {
+  if not (1 <= number <= @adventures.size) {
+    lines.push("The rabbit remembers no such adventure. Say \"adventures\" for the list.")
+    return
+  }
+
+  news = "The rabbit lays its rope just as it lay in adventure {number}."
+  @start(@adventures[number - 1].meadow, news, edit lines)
 }
 
 // While the rabbit is asking, a plain "back" only takes back the question.
@@ -141,7 +165,10 @@ fn Game.pull(edit self, edit lines: List<Text>) -> Bool {
   lines.append(report.tell(meadow, pull))
   lines.push(journal.compare(@adventures, adventure))
   @adventures.push(adventure)
-  lines.extend(["", "The rabbit is back at the tree with a fresh rope."])
+  lines.extend([
+    "",
+    "The rabbit is back at the tree. Tell a new tale, or say \"again\" to change that one.",
+  ])
   @outing = Outing.new(Meadow.new())
   true
 }

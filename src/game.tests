@@ -69,7 +69,7 @@ test "each loop and overlap is narrated as it slips away" {
     The loop at crossing 4, in the clover, closes like a sleepy eye and pops out.
     "Nothing held! My rope runs straight from the tree to the hole."
     "That was adventure 1. Tell me another, and I'll compare them."
-    The rabbit is back at the tree with a fresh rope.
+    The rabbit is back at the tree. Tell a new tale, or say "again" to change that one.
     """)
 }
 
@@ -98,4 +98,22 @@ test "each pull is remembered, and compared with the earlier ones" {
     Adventure 1 took 6 hops, made 1 crossing and pulled straight.
     Adventure 2 took 24 hops, made 3 crossings and left 3 crossings.
     """
+}
+
+test "an adventure can be laid out again, and one choice changed" {
+  tale = "e6 n2 w3 s4 over e2 n3 under e4 over pull"
+  expect crossings(after([tale, "e pull", "again 1"])) == "u1 o2 u3 o1 u2 o3"
+  expect said([tale, "again", "flip 2"])
+    == "Suppose that the rabbit went over at crossing 2 instead."
+  expect said([tale, "again", "flip 2", "pull"]).contains("Nothing held!")
+  expect crossings(after([tale, "again", "flip 2", "again"])) == "u1 o2 u3 o1 u2 o3"
+  expect after([tale, "again", "new"]).outing.meadow == Meadow.new()
+}
+
+test "a crossing or an adventure that isn't there is refused" {
+  expect said(["flip 1"]) == "This rope has no crossing 1."
+  expect said(["flip"]).starts_with("Name one crossing")
+  for request in ["again 0", "again 2", "again -9223372036854775808"] {
+    expect said(["e pull", request]).starts_with("The rabbit remembers no such adventure.")
+  }
 }

@@ -121,6 +121,22 @@ pub fn Meadow.step_back(edit self) -> Bool {
   true
 }
 
+// Swaps over and under at a crossing.
+pub fn Meadow.flip(edit self, spot: Spot) {
+  claim @rope.size == (old @rope).size
+  claim every at, visit in old @rope {
+    @rope[at].spot == visit.spot
+      and @rope[at].heading == visit.heading
+      and (@rope[at].level != visit.level) == (visit.spot == spot)
+  }
+
+  @rope = @rope.map(visit => if visit.spot == spot {
+    Visit { ..visit, level: visit.level.opposite }
+  } else {
+    visit
+  })
+}
+
 // Whether another strand shares the spot where the rope is after this many hops.
 pub fn Meadow.is_crossed(self, at: Size) -> Bool {
   require at < @rope.size

@@ -102,3 +102,18 @@ pub fn Outing.go_back(edit self, hops: Hops, edit lines: List<Text>) {
     }
   )
 }
+
+// Changes the rabbit's choice at a crossing. Returns false if there's none with that number.
+pub fn Outing.flip(edit self, number: Int, edit lines: List<Text>) -> Bool {
+  crossing = @meadow.tangle().crossings.first_where(each => each.number == number) else {
+    lines.push("This rope has no crossing {number}.")
+    return false
+  }
+
+  choice = @meadow.rope[max(crossing.over_at, crossing.under_at)]
+  lines.push(
+    "Suppose that the rabbit went {choice.level.opposite.name} at crossing {number} instead."
+  )
+  @meadow.flip(choice.spot)
+  true
+}

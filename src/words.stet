@@ -7,12 +7,22 @@ pub type Hops = Int where it >= 1
 
 pub type Action = run(Heading, Hops) | choose(Level) | pull
 
-pub type Request = tale(List<Action>) | back(Hops) | look | adventures | help | quit
+pub type Request =
+  | tale(List<Action>)
+  | back(Hops)
+  | flip(Int)
+  | again(Int?)
+  | start_over
+  | look
+  | adventures
+  | help
+  | quit
 
 pub table Puzzle | message: Str {
   no_action      | "The rabbit twitches an ear. Tell it which way to go, as in \"east 3\", or say \"help\"."
   bad_number     | "The rabbit counts in whole hops, from 1 up to as many as it can imagine."
   stray_number   | "That many hops, but which way? Put the number beside north, south, east or west."
+  no_crossing    | "Name one crossing by its number on the map, as in \"flip 2\"."
 }
 
 table heading_named(word: Str) -> Heading? {
@@ -126,6 +136,11 @@ pub fn read(typed: Str) -> Request {
     [] | ["look"] | ["map"] => :look
     ["back" | "undo"] => :back(1)
     ["back" | "undo", count] if hops_named(count) is some(hops) => :back(hops)
+    ["flip", word] if word.to_int() is some(number) => :flip(number)
+    ["flip", ..] => fail Puzzle.no_crossing
+    ["again"] => :again(none)
+    ["again", word] if word.to_int() is some(number) => :again(number)
+    ["new"] => :start_over
     ["adventures"] => :adventures
     ["help"] => :help
     ["quit"] | ["exit"] => :quit
