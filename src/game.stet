@@ -22,7 +22,7 @@ const welcome = """
 
   A rope is tied to an old tree, and a rabbit has the other end in its teeth. You tell the tale of where it goes, and whether it goes over or under its rope. Then it runs down its hole and pulls. What will be left?
 
-  Try "east 4, north 2, west 2, south 4", and then "pull". Or say "help".
+  Try "east 4, north 2, west 2, south 4", and then "pull". You can also say "help" or "ideas".
   """
 
 const help = """
@@ -37,8 +37,17 @@ const help = """
     new                  start over with a fresh rope
     look                 show the meadow
     adventures           list the adventures so far
+    ideas                some paths to try
     quit                 go home
   """
+
+// Paths to try. The choices are left to the learner.
+table Idea | riddle: Str | path: Str {
+  curl     | "One turn. Does it matter whether you go over or under?" | "east 4, north 2, west 2, south 4, pull"
+  pretzel  | "Three crossings. Only two of the eight ways to choose will hold." | "east 6, north 2, west 3, south 4, east 2, north 3, east 4, pull"
+  eight    | "Four crossings. Can you make a figure eight? An overhand?" | "east 8, north 2, west 3, south 4, west 2, north 3, east 3, south 3, pull"
+  twins    | "Two pretzels. Can you make one twist left and the other right?" | "e4 n2 w3 s3 e2 n2 e3 s1 e4 n2 w3 s3 e2 n2 e2, pull"
+}
 
 pub fn Game.opening(self) -> List<Text> {
   var lines = welcome.lines().map(line => "{line}")
@@ -66,6 +75,7 @@ fn Game.obey(edit self, line: Str, edit lines: List<Text>) {
       @start(Meadow.new(), "The rabbit is back at the tree with a fresh rope.", edit lines)
     :look => @show(edit lines)
     :adventures => lines.append(journal.list(@adventures))
+    :ideas => for idea in Idea.all { lines.extend(["{idea.riddle}", "  {idea.path}"]) }
     :help => for row in help.lines() { lines.push(row) }
     :quit => {
       lines.push("The rabbit coils up its rope and goes home.")

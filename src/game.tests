@@ -117,3 +117,25 @@ test "a crossing or an adventure that isn't there is refused" {
     expect said(["e pull", request]).starts_with("The rabbit remembers no such adventure.")
   }
 }
+
+// What the rabbit says at the end of an idea's path, for every way of answering its questions.
+fn endings(idea: Idea, questions: Int) -> List<Text> {
+  List.filled_by(1 << questions, bits => {
+    var lines: List<Str> = [idea.path]
+    for at in 0..questions {
+      lines.push(if ((bits >> at) & 1) == 1 { "over" } else { "under" })
+    }
+
+    said(lines)
+  })
+}
+
+test "the ideas keep their promises" {
+  expect endings(:curl, 1).all(story => story.contains("Nothing held!"))
+  expect endings(:pretzel, 3).count(story => story.contains("Nothing held!")) == 6
+  expect endings(:pretzel, 3).count(story => story.contains("overhand")) == 2
+  expect endings(:eight, 4).any(story => story.contains("figure eight"))
+  expect endings(:eight, 4).any(story => story.contains("overhand"))
+  expect endings(:twins, 6)
+    .any(story => story.contains("left-handed") and story.contains("right-handed"))
+}

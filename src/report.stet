@@ -45,9 +45,11 @@ fn chant(tangle: Tangle) -> Text {
 }
 
 table name_of(lookalike: Lookalike) -> Str {
-  :overhand(:right) => "a right-handed overhand"
-  :overhand(:left)  => "a left-handed overhand"
-  :figure_eight     => "a figure eight"
+  :overhand(:right)       => "a right-handed overhand"
+  :overhand(:left)        => "a left-handed overhand"
+  :loose_overhand(:right) => "a right-handed overhand, with a spare crossing that I can't shake out"
+  :loose_overhand(:left)  => "a left-handed overhand, with a spare crossing that I can't shake out"
+  :figure_eight           => "a figure eight"
 }
 
 fn describe_clump(clump: Clump) -> Text {

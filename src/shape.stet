@@ -19,7 +19,8 @@ pub fn Shape.of(tangle: Tangle) -> Shape {
   Shape { marks }
 }
 
-pub type Lookalike = overhand(Hand) | figure_eight
+// A loose overhand has a fourth crossing, which takes more than a simple slip to remove.
+pub type Lookalike = overhand(Hand) | loose_overhand(Hand) | figure_eight
 
 // A stretch of tangle with plain rope on each side of it. It's woven if the rope goes over and
 // under by turns.
@@ -27,14 +28,15 @@ pub data Clump { right_handed: Size, left_handed: Size, is_woven: Bool }
 
 pub fn Clump.size(self) -> Int { @right_handed + @left_handed }
 
-// This is for a clump that has been pulled, since a loop would count as one of its crossings.
+// The counts only settle this for a clump that has been pulled, with both of the rope's ends
+// outside it.
 pub fn Clump.lookalike(self) -> Lookalike? {
-  if not @is_woven { return none }
-
   match (@right_handed, @left_handed) {
-    (3, 0) => :overhand(:right)
-    (0, 3) => :overhand(:left)
-    (2, 2) => :figure_eight
+    (3, 0) if @is_woven => :overhand(:right)
+    (0, 3) if @is_woven => :overhand(:left)
+    (4, 0) => :loose_overhand(:right)
+    (0, 4) => :loose_overhand(:left)
+    (2, 2) if @is_woven => :figure_eight
     else => none
   }
 }

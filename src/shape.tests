@@ -1,3 +1,4 @@
+import ./fence { is_fenced_in }
 import ./helpers { figure_eight, laid, overhand, wandered }
 import ./jones { jones, value_of }
 import ./tangle { Crossing }
@@ -16,8 +17,11 @@ test lookalikes {
 
 test "whatever is named has the polynomial of that name" {
   var named = Set<Lookalike>()
-  for seed in 0..1500 {
-    remains = wandered(u64(seed)).tangle().pull().remains
+  for seed in 0..5000 {
+    meadow = wandered(u64(seed))
+    if is_fenced_in(meadow) { continue }  // The rabbit refuses to pull these.
+
+    remains = meadow.tangle().pull().remains
     clumps = Shape.of(remains).clumps()
     expect clumps.sum(clump => clump.size()) == remains.crossings.size
 
@@ -25,13 +29,13 @@ test "whatever is named has the polynomial of that name" {
     lookalike = clump.lookalike() else continue
     named.add(lookalike)
     expect jones(remains) == value_of(match lookalike {
-      :overhand(:right) => [(1, 1), (1, 3), (-1, 4)]
-      :overhand(:left) => [(1, -1), (1, -3), (-1, -4)]
+      :overhand(:right) | :loose_overhand(:right) => [(1, 1), (1, 3), (-1, 4)]
+      :overhand(:left) | :loose_overhand(:left) => [(1, -1), (1, -3), (-1, -4)]
       :figure_eight => [(1, -2), (-1, -1), (1, 0), (-1, 1), (1, 2)]
     })
   }
 
-  expect named.size == 3
+  expect named.size == 5
 }
 
 fn in_a_mirror(tangle: Tangle) -> Tangle {

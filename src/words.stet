@@ -15,6 +15,7 @@ pub type Request =
   | start_over
   | look
   | adventures
+  | ideas
   | help
   | quit
 
@@ -142,6 +143,7 @@ pub fn read(typed: Str) -> Request {
     ["again", word] if word.to_int() is some(number) => :again(number)
     ["new"] => :start_over
     ["adventures"] => :adventures
+    ["ideas"] => :ideas
     ["help"] => :help
     ["quit"] | ["exit"] => :quit
     else => :tale(read_tale(line))
