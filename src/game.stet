@@ -173,12 +173,9 @@ fn Game.pull(edit self, edit lines: List<Text>) -> Bool {
   pull = meadow.tangle().pull()
   adventure = Adventure.new(meadow, pull.remains)
   lines.append(report.tell(meadow, pull))
-  lines.push(journal.compare(@adventures, adventure))
+  lines.extend(["", journal.compare(@adventures, adventure)])
   @adventures.push(adventure)
-  lines.extend([
-    "",
-    "The rabbit is back at the tree. Tell a new tale, or say \"again\" to change that one.",
-  ])
+  lines.extend(["", "Back at the tree, a fresh rope waits. Tell a new tale, or say \"again\"."])
   @outing = Outing.new(Meadow.new())
   true
 }

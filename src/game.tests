@@ -23,8 +23,8 @@ test "the rabbit asks at a crossing, and then goes on with the tale" {
   expect said([tale, "help"]).ends_with("Over or under?")
   expect said([tale, "look", "under"]) == """
     The rabbit wriggles UNDER the rope in the thistles. That's crossing 1.
-    The rabbit takes 2 hops south, into the ferns.
-    The rabbit takes 3 hops east, into the daisies.
+    The rabbit darts 2 hops south, into the ferns.
+    The rabbit bounds 3 hops east, into the daisies.
     """
 }
 
@@ -52,7 +52,7 @@ test "going back never leaves the rabbit on its rope" {
 
 test "a tale stops where it's blocked" {
   expect said(["north 9223372036854775807, east"]) == """
-    The rabbit takes 3 hops north, through the thistles.
+    The rabbit skips 3 hops north, through the thistles.
     The rabbit can't go on north: the hedge leaves no room.
     The rest of that tale will have to be told again.
     """
@@ -69,7 +69,7 @@ test "each loop and overlap is narrated as it slips away" {
     The loop at crossing 4, in the clover, closes like a sleepy eye and pops out.
     "Nothing held! My rope runs straight from the tree to the hole."
     "That was adventure 1. Tell me another, and I'll compare them."
-    The rabbit is back at the tree. Tell a new tale, or say "again" to change that one.
+    Back at the tree, a fresh rope waits. Tell a new tale, or say "again".
     """)
 }
 

@@ -62,7 +62,7 @@ fn compare_choices(earlier: [Adventure], latest: Adventure) -> Text? {
   }
 
   noun = if changed.size == 1 { "crossing" } else { "crossings" }
-  numbers = changed.map(crossing => "{crossing.number}").join(", ")
+  numbers = changed.map(crossing => "{crossing.number}").join(" and ")
   "I ran this very path in adventure {at + 1}, but chose the other way at {noun} {numbers}. That time, it {earlier[at].outcome()}."
 }
 

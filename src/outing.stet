@@ -21,6 +21,8 @@ table excuse(obstacle: Obstacle) -> Str {
   :bend      => "the rope bends there, and it can only be crossed where it lies straight"
 }
 
+const gaits: List<Text> = ["scampers", "bounds", "lollops", "darts", "skips"]
+
 // Hops until the run is over or a strand is in the way. Returns false if something blocked it.
 pub fn Outing.run(edit self, heading: Heading, hops: Hops, edit lines: List<Text>) -> Bool {
   var done = 0
@@ -30,7 +32,10 @@ pub fn Outing.run(edit self, heading: Heading, hops: Hops, edit lines: List<Text
   }
 
   if done > 0 {
-    lines.push("The rabbit takes {done.with_noun("hop", "hops")} {heading.name}, {@scenery(done)}.")
+    gait = gaits[@meadow.rope.size % gaits.size]
+    lines.push(
+      "The rabbit {gait} {done.with_noun("hop", "hops")} {heading.name}, {@scenery(done)}."
+    )
   }
 
   left = Hops.of(hops - done) else return true

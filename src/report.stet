@@ -114,6 +114,6 @@ pub fn tell(meadow: Meadow, pull: Pull) -> List<Text> {
   )
   lines.push("")
   lines.append(describe(pull.remains))
-  lines.push(caution)
+  lines.extend(["", caution])
   lines
 }
