@@ -119,20 +119,31 @@ fn Game.drop_question(edit self, edit lines: List<Text>) {
   @outing.think_again(edit lines)
 }
 
-// An answer lets an interrupted tale go on. Anything else means that the learner has changed plans.
+// Answers at the start of a line let an interrupted tale go on, and are used as its questions come
+// up. Any other line means that the learner has changed plans.
 fn Game.tell(edit self, actions: [Action], edit lines: List<Text>) {
-  answers = actions.find_where(action => action is not :choose(_)) else actions.size
-  if answers == 0 { @drop_question(edit lines) }
+  first_move = actions.find_where(action => action is not :choose(_)) else actions.size
+  if first_move == 0 { @drop_question(edit lines) }
 
-  plan = actions[..answers] + replace(edit @held, []) + actions[answers..]
-  for at, action in plan {
-    if @outing.asking_at() is not none and action is not :choose(_) {
-      @held = copy plan[at..]
+  // Both are stacks, with the next action last.
+  var answers = actions[..first_move].reversed()
+  var plan = (replace(edit @held, []) + actions[first_move..]).reversed()
+  loop {
+    is_asking = @outing.asking_at() is not none
+    if is_asking and answers.is_empty() and plan.last() is not some(:choose(_)) {
+      @held = plan.reversed()
       break
     }
 
+    edit source = if plan.is_empty() or (is_asking and not answers.is_empty()) {
+      answers
+    } else {
+      plan
+    }
+
+    action = source.pop() else break
     if not @act(action, edit lines) {
-      if at + 1 < plan.size {
+      if not plan.is_empty() {
         lines.push("The rest of that tale will have to be told again.")
       }
 

@@ -28,6 +28,11 @@ test "the rabbit asks at a crossing, and then goes on with the tale" {
     """
 }
 
+test "several questions can be answered at once" {
+  expect crossings(after(["e6 n2 w3 s4 e2 n3 e4", "over under over"])) == "u1 o2 u3 o1 u2 o3"
+  expect crossings(after(["e4 n2 w2", "She ducks under the rope, heading south 4"])) == "o1 u1"
+}
+
 test "a run that ends on a strand goes on to the grass, and asks about each strand" {
   game = after(["e3 n w2 n e s", "over", "under"])
   expect crossings(game) == "o2 u1 o1 u2"
