@@ -1,5 +1,8 @@
+import random
 import ./helpers { spelled }
-import ./meadow { Spot }
+import ./jones { jones }
+import ./meadow { Heading, Spot }
+import ./tangle { Level }
 
 fn after(lines: [Str]) -> Game {
   var game = Game.new()
@@ -143,4 +146,59 @@ test "the ideas keep their promises" {
   expect endings(:eight, 4).any(story => story.contains("overhand"))
   expect endings(:twins, 6)
     .any(story => story.contains("left-handed") and story.contains("right-handed"))
+}
+
+test "a tangle that resists is never vouched for, and may be no knot at all" {
+  tale = "e5 s2 w4 s e2 n4 o u e5 s3 e3 s w7 n6 u o o e3"
+  expect jones(after([tale]).outing.meadow.tangle()) == 1  // The same as a straight rope's.
+
+  story = said([tale, "pull"])
+  expect story.contains("4 crossings are left") and story.contains(report.caution)
+}
+
+const vouching_words = ["knot", "safe", "prove", "secure", "trust"]
+
+fn random_line(edit rng: random.Rng, is_asking: Bool) -> Text {
+  if is_asking and rng.below(10) > 0 { return Level.all[rng.below(2)].name }
+
+  match rng.below(40) {
+    0 => "pull"
+    1 => "again"
+    2 | 3 => "back {1 + rng.below(4)}"
+    4 | 5 => "flip {1 + rng.below(5)}"
+    6 => ["adventures", "help", "ideas", "over", "a safe and proven knot"][rng.below(5)]
+    else => "{Heading.all[rng.below(4)].name} {1 + rng.below(6)}"
+  }
+}
+
+// The model is a listener, who keeps each crossing's choice from the narration alone.
+test "in any sitting, the rope agrees with the story, and nothing is vouched for" (seed: u64) {
+  var rng = random.new(seed), game = Game.new(), heard = List<Text>(), last_pulled = List<Text>()
+  for _ in 0..300 {
+    story = game.reply(random_line(edit rng, game.outing.asking_at() is not none))
+    for line in story {
+      if line.contains("OVER") { heard.push("over") }
+      if line.contains("UNDER") { heard.push("under") }
+      if line.contains("PULLS") { last_pulled = replace(edit heard, []) }
+      if line.contains("just as it lay") { heard = copy last_pulled }
+      if line.words().list() is ["Suppose", _, _, _, _, level, _, _, number, _] {
+        heard[(number.to_int() else panic("a number")) - 1] = level
+      }
+
+      expect line == report.caution or not vouching_words.any(word => line.contains(word))
+    }
+
+    rope = game.outing.meadow.rope
+    choices = List
+      .filled_by(rope.size, at => at)
+      .filter(at => rope[..at].any(visit => visit.spot == rope[at].spot))
+      .map(at => "{rope[at].level.name}")
+    if story.any(line => line.contains("backs up") or line.contains("thinks better")) {
+      heard.truncate(choices.size)
+    }
+
+    expect choices == heard
+    expect story.has(report.caution) == story.any(line => line.contains("crossings are left"))
+    expect game.outing.asking_at() is not none or not game.outing.meadow.is_crossed(rope.size - 1)
+  }
 }
