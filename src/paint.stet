@@ -3,7 +3,7 @@
 // Paint a rope in three colors, changing color only where it goes under, so that each crossing
 // shows one color or all three. No move of a real rope can spoil such a painting, so a tangle that
 // can wear two colors, as an overhand can, must never pull straight.
-import ./tangle { Crossing, Slip, Tangle, after, are_separate, can_all_slip, can_slip }
+import ./tangle { Crossing, Slip, Tangle, after, are_separate, can_all_slip, can_slip, outlasts }
 
 // `paint` gives a color from 0 to 2 for each point of the rope.
 spec fn is_painting(crossings: [Crossing], paint: [Int]) -> Bool {
@@ -72,7 +72,7 @@ proof fn slips_keep_painting(crossings: [Crossing], slips: [Slip], paint: [Int])
 proof fn slip_keeps_painting(crossings: [Crossing], slip: Slip, paint: [Int]) {
   require are_separate(crossings), can_slip(crossings, slip)
   require is_painting(crossings, paint), has_two_colors(paint)
-  claim is_painting(crossings.filter(crossing => not slip.frees(crossing)), repainted(paint, slip))
+  claim is_painting(crossings.filter(crossing => outlasts(crossing, slip)), repainted(paint, slip))
   claim has_two_colors(repainted(paint, slip))
 
   match slip {

@@ -116,10 +116,17 @@ fn Tangle.next_slip(self) -> Slip? {
 // The slips in the order that they happened, and the tangle that they left.
 pub data Pull { slips: List<Slip>, remains: Tangle }
 
+pub spec fn outlasts(crossing: Crossing, slip: Slip) -> Bool {
+  match slip {
+    :curl(only) => crossing != only
+    :overlap(first, second) => crossing != first and crossing != second
+  }
+}
+
 // The crossings that are left once these slips have happened.
 pub spec fn after(crossings: [Crossing], slips: [Slip]) -> [Crossing] {
   slip = slips.last() else return crossings
-  after(crossings, slips[..slips.size - 1]).filter(crossing => not slip.frees(crossing))
+  after(crossings, slips[..slips.size - 1]).filter(crossing => outlasts(crossing, slip))
 }
 
 // Each slip was possible when its turn came.
