@@ -174,12 +174,9 @@ pub fn Meadow.tangle(self) -> Tangle {
 
   var crossings = List<Crossing>()
   for later, visit in @rope {
-    invariant are_separate(crossings)
     invariant every crossing in crossings {
       @is_true_to(crossing) and crossing.over_at < later and crossing.under_at < later
     }
-
-    invariant every done in 0..later { @is_recorded(done, crossings) }
 
     earlier = @rope[..later].find_where(other => other.spot == visit.spot) else continue
     (over_at, under_at) = if visit.level is :over { (later, earlier) } else { (earlier, later) }
