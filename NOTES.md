@@ -13,3 +13,20 @@
 4. A tangle that resists is never called a safe or proven knot.
 5. The rabbit never says that two tangles are alike when they aren't.
 6. A hop that can't be made leaves my rope as it was, and I can always take a hop back.
+
+## Other rules
+- The meadow is 12 spots by 7. The tree stands against the west hedge, so the rope can't circle it.
+- The rope is only crossed at right angles, where it lies straight and there's grass beyond it.
+- A run that would end on the rope goes on to the next grass, and `back` never stops on it either.
+- A run that's blocked keeps the hops that it made, and drops the rest of its line.
+- A rabbit that's fenced in by its rope can't pull, since the outcome would depend on how its end
+  got out.
+- A question holds the rest of the tale until it's answered. A new direction, `pull` or `back` drops
+  both. One line can answer several questions.
+- Unknown words are passed over as story, but a line with a stray or bad number is refused whole.
+- Up, down, left and right are the map's directions, and count only with a number or on their own.
+- "Pull" is only story if a run follows it in the same clause, as in "she pulls the rope east".
+- Crossings are numbered in the order that they were made, and keep their numbers through a pull.
+- Only the overhand and the figure eight are named, and only as what a tangle looks like.
+- Tangles are compared by their patterns of crossings. Different patterns are never said to be
+  different knots.
