@@ -44,7 +44,7 @@ const help = """
 // Paths to try. The choices are left to the learner.
 table Idea | riddle: Str | path: Str {
   curl     | "One turn. Does it matter whether you go over or under?" | "east 4, north 2, west 2, south 4, pull"
-  pretzel  | "Three crossings. Only two of the eight ways to choose will hold." | "east 6, north 2, west 3, south 4, east 2, north 3, east 4, pull"
+  pretzel  | "Three crossings. Only two of the eight ways to choose leave a tangle." | "east 6, north 2, west 3, south 4, east 2, north 3, east 4, pull"
   eight    | "Four crossings. Can you make a figure eight? An overhand?" | "east 8, north 2, west 3, south 4, west 2, north 3, east 3, south 3, pull"
   twins    | "Two pretzels. Can you make one twist left and the other right?" | "e4 n2 w3 s3 e2 n2 e3 s1 e4 n2 w3 s3 e2 n2 e2, pull"
 }

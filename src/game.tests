@@ -1,5 +1,5 @@
 import random
-import ./helpers { spelled }
+import ./helpers { spelled, vouches, warning }
 import ./jones { jones }
 import ./meadow { Heading, Spot }
 import ./tangle { Level }
@@ -95,7 +95,7 @@ test "the rabbit describes what's left, and warns about it" {
     The rope creaks, but nothing slips.
     "3 crossings are left. From the tree, my rope goes under 1, over 2, under 3, over 1, under 2, over 3."
     "The tangle weaves over and under by turns. Every crossing twists to the right. It looks like what sailors call a right-handed overhand."
-    {report.caution}
+    {warning}
     """)
 }
 
@@ -153,10 +153,12 @@ test "a tangle that resists is never vouched for, and may be no knot at all" {
   expect jones(after([tale]).outing.meadow.tangle()) == 1  // The same as a straight rope's.
 
   story = said([tale, "pull"])
-  expect story.contains("4 crossings are left") and story.contains(report.caution)
+  expect story.contains("4 crossings are left") and story.contains(warning)
 }
 
-const vouching_words = ["knot", "safe", "prove", "secure", "trust"]
+test "the welcome doesn't vouch for anything" {
+  expect not Game.new().opening().any(line => vouches(line))
+}
 
 fn random_line(edit rng: random.Rng, is_asking: Bool) -> Text {
   if is_asking and rng.below(10) > 0 { return Level.all[rng.below(2)].name }
@@ -185,7 +187,7 @@ test "in any sitting, the rope agrees with the story, and nothing is vouched for
         heard[(number.to_int() else panic("a number")) - 1] = level
       }
 
-      expect line == report.caution or not vouching_words.any(word => line.contains(word))
+      expect not vouches(line)
     }
 
     rope = game.outing.meadow.rope
@@ -198,7 +200,7 @@ test "in any sitting, the rope agrees with the story, and nothing is vouched for
     }
 
     expect choices == heard
-    expect story.has(report.caution) == story.any(line => line.contains("crossings are left"))
+    expect story.has(warning) == story.any(line => line.contains("crossings are left"))
     expect game.outing.asking_at() is not none or not game.outing.meadow.is_crossed(rope.size - 1)
   }
 }

@@ -42,3 +42,17 @@ pub fn spelled(tangle: Tangle) -> Text {
 
 pub const overhand = "eeeeee nn www ssss ee nNn eeee"  // It's right-handed.
 pub const figure_eight = "eeeeeeee nn www ssss ww nNn eee Sss"
+
+// The tests keep their own copy of the warning, so that they notice if the rabbit's changes.
+pub const warning = """
+  "I only know how to pull out simple loops and overlaps, and cleverer paws might undo more. So this is not a proven knot, and it is not safe to trust with any weight."
+  """
+
+const vouching_words = [
+  "knot", "safe", "prove", "proof", "secure", "trust", "weight", "reliab", "guarantee", "will hold",
+]
+
+// Only the warning may speak of knots or safety.
+pub fn vouches(line: Str) -> Bool {
+  line != warning and vouching_words.any(word => line.lower_ascii().contains(word))
+}

@@ -6,7 +6,7 @@ import ./tangle { Crossing, Pull, Slip, Tangle }
 
 const straight = "\"Nothing held! My rope runs straight from the tree to the hole.\""
 
-pub const caution = """
+const caution = """
   "I only know how to pull out simple loops and overlaps, and cleverer paws might undo more. So this is not a proven knot, and it is not safe to trust with any weight."
   """
 
@@ -94,6 +94,12 @@ fn describe(remains: Tangle) -> List<Text> {
 
 pub fn tell(meadow: Meadow, pull: Pull) -> List<Text> {
   claim result.last() == if pull.remains.crossings.is_empty() { straight } else { caution }
+
+  // The words are spelled out again here, so that an edit to `caution` can't change the rule.
+  claim pull.remains.crossings.is_empty()
+    or result[result.size - 1].ends_with(
+      "So this is not a proven knot, and it is not safe to trust with any weight.\""
+    )
 
   made = meadow.tangle().crossings.size
   var lines: List<Text> = [
