@@ -1,4 +1,7 @@
-import ./helpers { wandered }
+import ./fence { is_fenced_in }
+import ./helpers { vouches, wandered }
+import ./jones { jones, value_of }
+import ./small { every_tangle, in_a_row, stuck_tangles }
 
 test "every crossing is either narrated as slipping away or listed as left" (seed: u64) {
   meadow = wandered(seed)
@@ -12,4 +15,144 @@ test "every crossing is either narrated as slipping away or listed as left" (see
 
     expect slipped.count(each => each == number) == if is_left { 0 } else { 1 }
   }
+}
+
+// The model of a description starts here. It uses nothing of shape.stet.
+
+// The level and the number of each pass, from the tree.
+fn walk(crossings: [Crossing]) -> List<(Text, Int)> {
+  var met = List<(Text, Int)>()
+  for at in 0..=(crossings.map(each => max(each.over_at, each.under_at)).max() else 0) {
+    for crossing in crossings {
+      if crossing.over_at == at { met.push(("over", crossing.number)) }
+      if crossing.under_at == at { met.push(("under", crossing.number)) }
+    }
+  }
+
+  met
+}
+
+// Cuts the rope wherever every crossing so far has been passed twice.
+fn pieces(crossings: [Crossing]) -> List<List<Crossing>> {
+  var found = List<List<Crossing>>(), met = List<Int>()
+  for (_, number) in walk(crossings) {
+    met.push(number)
+    piece = crossings.filter(crossing => met.has(crossing.number))
+    if met.size == 2 * piece.size {
+      found.push(piece)
+      met.clear()
+    }
+  }
+
+  found
+}
+
+// The name comes from the polynomial. An overhand only gets one if all of its twists go one way.
+fn true_name(piece: [Crossing]) -> Text? {
+  if piece.size > 4 { return none }
+
+  polynomial = jones(Tangle.new(copy piece))
+  if polynomial == value_of([(1, -2), (-1, -1), (1, 0), (-1, 1), (1, 2)]) {
+    return "a figure eight"
+  }
+
+  if piece.any(crossing => crossing.hand != piece[0].hand) { return none }
+
+  spare = if piece.size == 4 { ", with a spare crossing that I can't shake out" } else { "" }
+  if polynomial == value_of([(1, 1), (1, 3), (-1, 4)]) { return "a right-handed overhand{spare}" }
+  if polynomial == value_of([(1, -1), (1, -3), (-1, -4)]) { return "a left-handed overhand{spare}" }
+  none
+}
+
+fn true_words(piece: [Crossing]) -> Text {
+  levels = walk(piece).map(((level, _)) => copy level).join(" ")
+  var words: Text = if levels.contains("over over") or levels.contains("under under") {
+    "has two overs or two unders in a row. "
+  } else {
+    "weaves over and under by turns. "
+  }
+
+  right = piece.count(crossing => crossing.hand is :right)
+  if right == piece.size {
+    words.add("Every crossing twists to the right. ")
+  } else if right == 0 {
+    words.add("Every crossing twists to the left. ")
+  } else {
+    words.add("Its twists go {right} to the right and {piece.size - right} to the left. ")
+  }
+
+  name = true_name(piece) else return words + "I don't know a name for it."
+  words + "It looks like what sailors call {name}."
+}
+
+fn true_description(tangle: Tangle) -> List<Text> {
+  route = walk(tangle.crossings).map(((level, number)) => "{level} {number}").join(", ")
+  var lines: List<Text> = [
+    "\"{tangle.crossings.size} crossings are left. From the tree, my rope goes {route}.\"",
+  ]
+
+  clumps = pieces(tangle.crossings)
+  if clumps is [only] { return lines + ["\"The tangle {true_words(only)}\""] }
+  for at, piece in clumps {
+    lines.push(
+      "\"Clump {at + 1} of {clumps.size}, with {piece.size} crossings, {true_words(piece)}\""
+    )
+  }
+
+  lines
+}
+
+// Only clumps of three or four crossings get names, so this tries every clump that could have one.
+test "every small tangle that resists is described and named truly" {
+  tangles = stuck_tangles()
+  for tangle in tangles { expect describe(tangle) == true_description(tangle) }
+
+  expect Set.of(tangles.filter_map(tangle => true_name(tangle.crossings))).size == 5
+  for tangle in every_tangle(1) + every_tangle(2) {
+    expect tangle.pull().remains.crossings.is_empty()
+  }
+}
+
+test "a clump is described and named truly beside others" {
+  tangles = stuck_tangles()
+  for at, first in tangles {
+    for second in tangles {
+      pair = in_a_row(first, second)
+      expect describe(pair) == true_description(pair)
+    }
+
+    three = in_a_row(in_a_row(tangles[(at + 1) % tangles.size], first), tangles[0])
+    expect describe(three).size == 4 and describe(three) == true_description(three)
+  }
+}
+
+test "the report of a pull is true of the rope, line by line" {
+  var stuck = 0
+  for seed in 0..1000 {
+    meadow = wandered(u64(seed))
+    if is_fenced_in(meadow) { continue }  // The rabbit refuses to pull these.
+
+    pull = meadow.tangle().pull()
+    lines = tell(meadow, pull)
+    expect not lines.any(line => vouches(line))
+    expect lines[0].starts_with("With {meadow.tangle().crossings.size} crossing")
+    for turn, slip in pull.slips {
+      expect lines[turn + 1].starts_with(match slip {
+        :curl(only) =>
+          "The loop at crossing {only.number}, in the {patch_at(meadow.rope[only.under_at].spot)}, "
+        :overlap(a, b) => "At crossings {a.number} and {b.number}, one strand only lies on top "
+      })
+    }
+
+    rest = lines[pull.slips.size + 1..lines.size - 1].filter(line => not line.is_empty())
+    if pull.remains.crossings.is_empty() {
+      expect rest.is_empty() and lines[lines.size - 1].starts_with("\"Nothing held!")
+    } else {
+      stuck += 1
+      expect rest[0].ends_with(if pull.slips.is_empty() { "nothing slips." } else { "more slips." })
+      expect rest[1..] == true_description(pull.remains)
+    }
+  }
+
+  expect stuck >= 100
 }

@@ -1,6 +1,7 @@
 import ./fence { is_fenced_in }
 import ./helpers { figure_eight, laid, overhand, wandered }
 import ./jones { jones, value_of }
+import ./small { switched }
 import ./tangle { Crossing }
 
 fn lookalikes(hops: Str) -> List<Lookalike?> {
@@ -39,12 +40,7 @@ test "whatever is named has the polynomial of that name" {
 }
 
 fn in_a_mirror(tangle: Tangle) -> Tangle {
-  Tangle.new(tangle.crossings.map(each => Crossing {
-    ..each,
-    over_at: each.under_at,
-    under_at: each.over_at,
-    hand: each.hand.opposite,
-  }))
+  Tangle.new(tangle.crossings.map(each => switched(each)))
 }
 
 test "shapes that are called alike have the polynomials to match" {

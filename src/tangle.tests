@@ -1,5 +1,6 @@
 import ./helpers { figure_eight, laid, overhand, spelled, wandered }
 import ./jones { jones, value_of }
+import ./small { every_tangle }
 
 fn pulled(hops: Str) -> Text { spelled(laid(hops).tangle().pull().remains) }
 
@@ -33,6 +34,10 @@ test "no slip ties or unties a knot" (seed: u64) {
     crossings.retain(crossing => not slip.frees(crossing))
     expect jones(Tangle { crossings }) == jones(tangle)
   }
+}
+
+test "no pull changes the polynomial of any small tangle" {
+  for tangle in every_tangle(each(1..=4)) { expect jones(tangle.pull().remains) == jones(tangle) }
 }
 
 test "the random ropes include large tangles, overlaps and knots" {
