@@ -24,8 +24,24 @@ pub fn Heading.is_across(self, other: Heading) -> Bool {
   @to_left == other or other.to_left == self
 }
 
+// How many hops with this heading lead from one spot to another. It's 0 or less if none do.
+pub spec fn hops_to(from: Spot, heading: Heading, to: Spot) -> Int {
+  match heading {
+    :north => if to.column == from.column { from.row - to.row } else { 0 }
+    :south => if to.column == from.column { to.row - from.row } else { 0 }
+    :east => if to.row == from.row { to.column - from.column } else { 0 }
+    :west => if to.row == from.row { from.column - to.column } else { 0 }
+  }
+}
+
+spec fn are_square(a: Heading, b: Heading) -> Bool {
+  (a is :north | :south) != (b is :north | :south)
+}
+
 // Returns none at the hedge.
 pub fn Spot.next(self, heading: Heading) -> Spot? {
+  claim every spot: Spot { (result == spot) == (hops_to(self, heading, spot) == 1) }
+
   Spot { column: try Column.of(@column + heading.columns), row: try Row.of(@row + heading.rows) }
 }
 
@@ -33,15 +49,50 @@ pub fn Spot.next(self, heading: Heading) -> Spot? {
 // another visit shares the spot.
 pub data Visit { spot: Spot, heading: Heading, level: Level }
 
+// The rope runs straight through its spot after this many hops, and carries on.
+spec fn is_straight(rope: [Visit], at: Int) -> Bool {
+  0 < at < rope.size - 1 and rope[at + 1].heading == rope[at].heading
+}
+
 // The rope starts at the tree and ends at the rabbit.
 pub type Meadow { pub readonly rope: List<Visit> }
-  claim @rope.size >= 1
+  claim @rope.size >= 1 and @rope[0].spot == tree
+  claim every at in 1..@rope.size {
+    hops_to(@rope[at - 1].spot, @rope[at].heading, @rope[at].spot) == 1
+  }
+
+  // The rope only meets itself at right angles, and neither strand turns there.
+  claim every i, a in @rope {
+    every j, b in @rope {
+      if i < j and a.spot == b.spot {
+        are_square(a.heading, b.heading)
+          and is_straight(@rope, i)
+          and (is_straight(@rope, j) or j == @rope.size - 1)
+      }
+    }
+  }
+
   // There are only two levels, so this also says that no third strand joins a crossing.
   claim every i, a in @rope {
     every j, b in @rope {
       if i != j and a.spot == b.spot { a.level != b.level }
     }
   }
+
+// Two strands that shared a stretch of ground would have no over or under there.
+pub proof fn the_rope_never_lies_along_itself(meadow: Meadow, i: Int, j: Int) {
+  require 1 <= i < j < meadow.rope.size
+  claim meadow.rope[i].spot != meadow.rope[j].spot
+    or meadow.rope[i - 1].spot != meadow.rope[j - 1].spot
+  claim meadow.rope[i].spot != meadow.rope[j - 1].spot
+    or meadow.rope[i - 1].spot != meadow.rope[j].spot
+}
+
+// The rope can't wrap around its own end, or get between it and the hedge.
+pub proof fn the_tree_stands_clear(meadow: Meadow) {
+  claim meadow.rope[0].spot.next(:west) is none
+  claim not meadow.is_crossed(0)
+}
 
 pub fn Meadow.new() -> Meadow {
   Meadow { rope: [Visit { spot: tree, heading: :east, level: :under }] }
@@ -55,8 +106,43 @@ pub type Obstacle = hedge | tree | own_trail | bend
 
 type Ground = grass | strand(at: Size) | blocked(Obstacle)
 
+pub spec fn is_grass(rope: [Visit], spot: Spot) -> Bool {
+  every visit in rope { visit.spot != spot }
+}
+
+// A single strand lies straight through the spot, at right angles to the heading.
+spec fn can_cross_at(rope: [Visit], at: Int, spot: Spot, heading: Heading) -> Bool {
+  is_straight(rope, at)
+    and are_square(rope[at].heading, heading)
+    and every other, visit in rope { (visit.spot == spot) == (other == at) }
+}
+
+spec fn can_cross(rope: [Visit], spot: Spot, heading: Heading) -> Bool {
+  any at in 0..rope.size { can_cross_at(rope, at, spot, heading) }
+}
+
+// The landing is grass straight ahead, and the rabbit can cross whatever comes before it.
+pub spec fn Meadow.can_land(self, heading: Heading, landing: Spot) -> Bool {
+  hops = hops_to(@rabbit(), heading, landing)
+  hops >= 1 and is_grass(@rope, landing) and every spot: Spot {
+    if 0 < hops_to(@rabbit(), heading, spot) < hops { can_cross(@rope, spot, heading) }
+  }
+}
+
+// The whole rule for which hops are allowed.
+pub spec fn Meadow.can_hop(self, heading: Heading) -> Bool {
+  any landing: Spot { @can_land(heading, landing) }
+}
+
 // What a rabbit with this heading finds at a spot.
 fn Meadow.ground(self, spot: Spot, heading: Heading) -> Ground {
+  proved require hops_to(@rabbit(), heading, spot) >= 1
+  claim match result {
+    :grass => is_grass(@rope, spot)
+    :strand(at) => can_cross_at(@rope, at, spot, heading)
+    :blocked(_) => not is_grass(@rope, spot) and not can_cross(@rope, spot, heading)
+  }
+
   at = @rope.find_where(visit => visit.spot == spot) else return :grass
   if at == 0 { return :blocked(:tree) }
   if @rope[at + 1..].any(visit => visit.spot == spot) { return :blocked(:own_trail) }
@@ -72,8 +158,22 @@ pub type Ahead = grass | strand | blocked(Obstacle)
 // What the next hop would meet. A strand only counts if there's grass somewhere straight beyond it,
 // so that the rabbit is never stranded on top of its rope.
 pub fn Meadow.ahead(self, heading: Heading) -> Ahead {
+  claim (result is not :blocked(_)) == @can_hop(heading)
+  claim (result is :grass) == (@rabbit().next(heading) is some(next) and is_grass(@rope, next))
+  claim never panics
+  claim terminates
+
   var spot = @rabbit(), has_strand = false
   loop {
+    invariant if has_strand { hops_to(@rabbit(), heading, spot) >= 1 } else { spot == @rabbit() }
+    invariant every passed: Spot {
+      if 0 < hops_to(@rabbit(), heading, passed) <= hops_to(@rabbit(), heading, spot) {
+        can_cross(@rope, passed, heading)
+      }
+    }
+
+    decreases width + height - hops_to(@rabbit(), heading, spot)
+
     spot = spot.next(heading) else return :blocked(:hedge)
     match @ground(spot, heading) {
       :grass => return if has_strand { :strand } else { :grass }
@@ -86,6 +186,7 @@ pub fn Meadow.ahead(self, heading: Heading) -> Ahead {
 // Moves the rabbit one spot. If a strand lies there, the rabbit passes it on the given level.
 pub fn Meadow.hop(edit self, heading: Heading, level: Level) {
   claim if fails { @rope == old @rope }
+  claim succeeds == (old self).can_hop(heading)
   claim succeeds == ((old self).ahead(heading) is not :blocked(_))
   claim if succeeds {
     @rope.size == (old @rope).size + 1
