@@ -246,6 +246,21 @@ pub fn Meadow.is_crossed(self, at: Size) -> Bool {
   @rope[..at].any(visit => visit.spot == spot) or @rope[at + 1..].any(visit => visit.spot == spot)
 }
 
+// The cross product of two strands' hops into a spot, from where each came and with north up. By
+// the right-hand rule it's 1 for a right-handed crossing, and -1 for a left-handed one.
+spec fn twist(here: Spot, upper: Spot, lower: Spot) -> Int {
+  opaque
+
+  (upper_east, upper_north) = (here.column - upper.column, upper.row - here.row)
+  (lower_east, lower_north) = (here.column - lower.column, lower.row - here.row)
+  upper_east * lower_north - upper_north * lower_east
+}
+
+proof fn hand_is_twist(here: Spot, upper: Spot, over: Heading, lower: Spot, under: Heading) {
+  require hops_to(upper, over, here) == 1, hops_to(lower, under, here) == 1, are_square(over, under)
+  claim twist(here, upper, lower) == if hand_of(over, under) is :right { 1 } else { -1 }
+}
+
 fn hand_of(upper: Heading, lower: Heading) -> Hand {
   if upper.to_left == lower { :right } else { :left }
 }
@@ -257,6 +272,26 @@ spec fn Meadow.is_true_to(self, crossing: Crossing) -> Bool {
     and @rope[crossing.over_at].spot == @rope[crossing.under_at].spot
     and @rope[crossing.over_at].level == :over
     and @rope[crossing.under_at].level == :under
+}
+
+// The crossing's hand is the one that its two strands have on the ground.
+spec fn Meadow.is_handed_truly(self, crossing: Crossing) -> Bool {
+  (over, under) = (crossing.over_at, crossing.under_at)
+  0 < over < @rope.size
+    and 0 < under < @rope.size
+    and twist(@rope[over].spot, @rope[over - 1].spot, @rope[under - 1].spot)
+      == if crossing.hand is :right { 1 } else { -1 }
+}
+
+// The rabbit makes a crossing when it comes to the spot for the second time.
+pub spec fn made_at(crossing: Crossing) -> Int { max(crossing.over_at, crossing.under_at) }
+
+spec fn are_numbered_as_made(crossings: [Crossing]) -> Bool {
+  every i, a in crossings {
+    a.number == i + 1 and every j, b in crossings {
+      if i < j { made_at(a) < made_at(b) }
+    }
+  }
 }
 
 // If the rope came back to an earlier spot after `later` hops, one of the crossings says so.
@@ -272,6 +307,8 @@ spec fn Meadow.is_recorded(self, later: Int, crossings: [Crossing]) -> Bool {
 pub fn Meadow.tangle(self) -> Tangle {
   claim every crossing in result.crossings { @is_true_to(crossing) }
   claim every later in 0..@rope.size { @is_recorded(later, result.crossings) }
+  claim are_numbered_as_made(result.crossings)
+  claim every crossing in result.crossings { @is_handed_truly(crossing) }
 
   var crossings = List<Crossing>()
   for later, visit in @rope {
@@ -282,6 +319,13 @@ pub fn Meadow.tangle(self) -> Tangle {
     earlier = @rope[..later].find_where(other => other.spot == visit.spot) else continue
     (over_at, under_at) = if visit.level is :over { (later, earlier) } else { (earlier, later) }
     hand = hand_of(@rope[over_at].heading, @rope[under_at].heading)
+    proof hand_is_twist(
+      visit.spot,
+      @rope[over_at - 1].spot,
+      @rope[over_at].heading,
+      @rope[under_at - 1].spot,
+      @rope[under_at].heading,
+    )
     crossings.push(Crossing { number: crossings.size + 1, over_at, under_at, hand })
   }
 
