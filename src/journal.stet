@@ -1,12 +1,19 @@
 // The adventures so far, and how a new one compares with them.
+import ./fence { has_both_ends_outside }
 import ./meadow { Meadow }
 import ./shape { Likeness, Shape }
 import ./tangle { Tangle }
 
 // The rope as it lay before the pull, and what the pull left.
-pub data Adventure { meadow: Meadow, shape: Shape, left: Size }
+pub type Adventure { pub readonly meadow: Meadow, shape: Shape, left: Size }
+  // Shapes can only be compared if no end is caught inside them.
+  claim has_both_ends_outside(@meadow)
 
 pub fn Adventure.new(take meadow: Meadow, remains: Tangle) -> Adventure {
+  proved require has_both_ends_outside(meadow), remains == meadow.tangle().pull().remains
+  claim result.meadow == old meadow
+  claim result.shape == Shape.of(remains) and result.left == remains.crossings.size
+
   Adventure { meadow, shape: Shape.of(remains), left: remains.crossings.size }
 }
 

@@ -1,4 +1,5 @@
 // The story of a pull.
+import ./fence { has_both_ends_outside }
 import ./meadow { Meadow }
 import ./picture { patch_at }
 import ./shape { Clump, Lookalike, Shape }
@@ -93,6 +94,7 @@ fn describe(remains: Tangle) -> List<Text> {
 }
 
 pub fn tell(meadow: Meadow, pull: Pull) -> List<Text> {
+  proved require has_both_ends_outside(meadow), pull == meadow.tangle().pull()
   claim result.last() == if pull.remains.crossings.is_empty() { straight } else { caution }
 
   // The words are spelled out again here, so that an edit to `caution` can't change the rule.
