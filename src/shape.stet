@@ -1,5 +1,5 @@
 // What a tangle looks like, wherever in the meadow it was made.
-import ./tangle { Hand, Level, Tangle }
+import ./tangle { Hand, Level, Pass, Tangle }
 
 // One pass through a crossing. The crossing's other pass comes `reach` passes later, counting on
 // from the start of the list if it runs out.
@@ -7,7 +7,25 @@ data Mark { reach: Int, level: Level, hand: Hand }
 
 pub type Shape { marks: List<Mark> }
 
+// The mark has its pass's level and hand, and reaches the one other pass through that crossing.
+spec fn is_mark_of(mark: Mark, passes: [Pass], at: Int) -> Bool {
+  0 <= at < passes.size
+    and mark.level == passes[at].level
+    and mark.hand == passes[at].crossing.hand
+    and 0 < mark.reach < passes.size
+    and every other, pass in passes {
+      (pass.crossing == passes[at].crossing)
+        == (other == at or other == at + mark.reach or other == at + mark.reach - passes.size)
+    }
+}
+
+spec fn are_marks_of(marks: [Mark], passes: [Pass]) -> Bool {
+  marks.size == passes.size and every at, mark in marks { is_mark_of(mark, passes, at) }
+}
+
 pub fn Shape.of(tangle: Tangle) -> Shape {
+  claim are_marks_of(result.marks, tangle.passes())
+
   passes = tangle.passes()
   marks = List.filled_by(passes.size, at => {
     pass = passes[at]

@@ -41,11 +41,47 @@ pub fn Tangle.new(take crossings: List<Crossing>) -> Tangle {
   Tangle { crossings }
 }
 
+spec fn hops_before(pass: Pass) -> Int {
+  match pass.level {
+    :over => pass.crossing.over_at
+    :under => pass.crossing.under_at
+  }
+}
+
+// The passes go through each crossing once on each level, in their order along the rope.
+pub spec fn is_walk(passes: [Pass], crossings: [Crossing]) -> Bool {
+  (every pass in passes { crossings.has(pass.crossing) })
+    and (every crossing in crossings {
+      passes.has(Pass { crossing, level: :over }) and passes.has(Pass { crossing, level: :under })
+    })
+    and every i, a in passes {
+      every j, b in passes {
+        if i < j { hops_before(a) < hops_before(b) }
+      }
+    }
+}
+
 // What an ant would meet as it walked along the rope from the tree.
 pub fn Tangle.passes(self) -> List<Pass> {
+  claim is_walk(result, @crossings)
+
   var passes = List<Pass>()
-  for crossing in @crossings {
+  for done, crossing in @crossings {
+    invariant passes.size == 2 * done
+    invariant every at, pass in passes {
+      pass.crossing == @crossings[at / 2] and pass.level == if at % 2 == 0 { :over } else { :under }
+    }
+
     for level in Level.all { passes.push(Pass { crossing, level }) }
+  }
+
+  prove every at, crossing in @crossings {
+    passes[2 * at] == Pass { crossing, level: :over }
+      and passes[2 * at + 1] == Pass { crossing, level: :under }
+  }
+
+  prove every i, a in passes {
+    every j, b in passes { i == j or a.at() != b.at() }
   }
 
   passes.sorted_by(pass => pass.at())
