@@ -1,4 +1,6 @@
 // What a tangle looks like, wherever in the meadow it was made.
+part alike
+
 import ./tangle { Hand, Level, Pass, Tangle }
 
 // One pass through a crossing. The crossing's other pass comes `reach` passes later, counting on
@@ -95,11 +97,19 @@ fn end_for_end(marks: [Mark]) -> List<Mark> {
 }
 
 fn mirrored(marks: [Mark]) -> List<Mark> {
+  claim is_mirror(result, marks)
+
   marks.map(mark => Mark { ..mark, hand: mark.hand.opposite })
 }
 
 fn is_rotation(a: [Mark], b: [Mark]) -> Bool {
+  proved require a.size == b.size
+  claim result == is_recut(a, b)
+
   for cut in 1..a.size {
+    invariant every earlier in 1..cut { not is_cut_at(a, b, earlier) }
+
+    proof slices_are_cut(a, b, cut)
     if a[cut..] == b[..a.size - cut] and a[..cut] == b[a.size - cut..] { return true }
   }
 
@@ -108,13 +118,31 @@ fn is_rotation(a: [Mark], b: [Mark]) -> Bool {
 
 // Shapes that aren't alike may still be one tangle, laid out in two ways.
 pub fn Shape.likeness(self, other: Shape) -> Likeness? {
+  claim if result is some(likeness) {
+    are_marked_alike(@marks, other.marks, likeness)
+  } else {
+    every likeness: Likeness { not are_marked_alike(@marks, other.marks, likeness) }
+  }
+
   if @marks.size != other.marks.size { return none }
+  proof compare_unturned(@marks, other.marks)
   if @marks == other.marks { return :same }
 
   backward = end_for_end(@marks)
   views = [copy @marks, flipped(@marks), flipped(backward), backward]
+  proof compare_turn(@marks, views[0], other.marks, false, false)
+  proof compare_turn(@marks, views[1], other.marks, false, true)
+  proof compare_turn(@marks, views[2], other.marks, true, true)
+  proof compare_turn(@marks, views[3], other.marks, true, false)
   if views.has(other.marks) { return :turned }
   if views.has(mirrored(other.marks)) { return :mirrored }
   if views.any(view => is_rotation(view, other.marks)) { return :rejoined }
+  prove not is_recut(views[0], other.marks) and not is_recut(views[1], other.marks)
+  prove not is_recut(views[2], other.marks) and not is_recut(views[3], other.marks)
+  prove every view in views { not is_mirror(view, other.marks) }
+  prove is_ruled_out(@marks, other.marks, false, false)
+    and is_ruled_out(@marks, other.marks, false, true)
+  prove is_ruled_out(@marks, other.marks, true, false)
+    and is_ruled_out(@marks, other.marks, true, true)
   none
 }
