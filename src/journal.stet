@@ -21,6 +21,14 @@ fn Adventure.outcome(self) -> Text {
   if @left == 0 { "pulled straight" } else { "left {@left} crossings" }
 }
 
+spec fn is_closest(earlier: [Adventure], shape: Shape, at: Int, likeness: Likeness) -> Bool {
+  every other, adventure in earlier {
+    if shape.likeness(adventure.shape) is some(rival) {
+      Int(likeness) < Int(rival) or (likeness == rival and at <= other)
+    }
+  }
+}
+
 // The position of the first earlier adventure that's as alike as any, and how it's alike.
 fn closest(earlier: [Adventure], shape: Shape) -> (Size, Likeness)? {
   claim if result is some((at, likeness)) {
@@ -28,6 +36,8 @@ fn closest(earlier: [Adventure], shape: Shape) -> (Size, Likeness)? {
   } else {
     every adventure in earlier { shape.likeness(adventure.shape) is none }
   }
+
+  claim if result is some((at, likeness)) { is_closest(earlier, shape, at, likeness) }
 
   var best: (Size, Likeness)? = none
   for at, adventure in earlier {

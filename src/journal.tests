@@ -1,4 +1,7 @@
-import ./helpers { figure_eight, laid, overhand }
+import random
+import ./fence { is_fenced_in }
+import ./helpers { figure_eight, laid, overhand, vouches, wandered }
+import ./tangle { Pass }
 
 fn adventure(hops: Str) -> Adventure {
   Adventure.new(laid(hops), laid(hops).tangle().pull().remains)
@@ -29,4 +32,146 @@ test "the same path is compared choice by choice" {
   expect compared([overhand], overhand).contains("and made the same choices")
   expect compared([overhand], "eeeeee nn www ssss ee nnn eeee")
     .contains("chose the other way at crossing 2. That time, it left 3 crossings.")
+}
+
+// The model of a comparison starts here. It uses nothing of shape.stet.
+
+// For each pass: where its crossing is first met, whether it's over, and whether it's right-handed.
+type Pattern = List<(Int, Bool, Bool)>
+
+fn pattern(passes: [Pass], is_flipped: Bool = false, is_mirrored: Bool = false) -> Pattern {
+  passes.map(
+    pass => (
+      passes.find_where(other => other.crossing == pass.crossing) else panic("it's there"),
+      (pass.level is :over) != is_flipped,
+      (pass.crossing.hand is :right) != is_mirrored,
+    )
+  )
+}
+
+fn turns(passes: [Pass], is_mirrored: Bool = false) -> List<Pattern> {
+  [copy passes, passes.reversed()].flat_map(way => [
+    pattern(way, false, is_mirrored),
+    pattern(way, true, is_mirrored),
+  ])
+}
+
+// What the model keeps of an adventure.
+data Memory { meadow: Meadow, left: List<Pass> }
+
+fn Memory.ending(self) -> Text {
+  if @left.is_empty() { "pulled straight" } else { "left {@left.size / 2} crossings" }
+}
+
+fn true_likeness(earlier: [Memory], left: [Pass]) -> Text {
+  if left.is_empty() {
+    at = earlier.find_where(each => each.left.is_empty())
+      else return "That's the first time my rope has pulled straight."
+    return "My rope pulled straight in adventure {at + 1}, too."
+  }
+
+  patterns = earlier.map(each => pattern(each.left))
+  if patterns.find_where(each => each == pattern(left)) is some(at) {
+    return "I've seen this before! It's the very pattern that adventure {at + 1} left."
+  }
+
+  if patterns.find_where(each => turns(left).has(each)) is some(at) {
+    return "It's the pattern that adventure {at + 1} left, only turned over or end for end."
+  }
+
+  if patterns.find_where(each => turns(left, is_mirrored: true).has(each)) is some(at) {
+    return "It's the mirror image of what adventure {at + 1} left, like my left ear and my right."
+  }
+
+  rings =
+    List.filled_by(left.size, cut => turns(left[cut..] + left[..cut])).flat_map(ring => copy ring)
+  if patterns.find_where(each => rings.has(each)) is some(at) {
+    return "If I joined its two ends, it would make the same ring as what adventure {at + 1} left."
+  }
+
+  "No earlier adventure left this pattern, though it could be an old tangle in disguise."
+}
+
+fn true_history(earlier: [Memory], latest: Memory) -> Text {
+  rope = latest.meadow.rope
+  path = rope.map(visit => visit.heading)
+  at = earlier.find_last_where(each => each.meadow.rope.map(visit => visit.heading) == path) else {
+    most = earlier.map(each => each.left.size).max() else panic("there was an adventure")
+    if latest.left.size > most { return "I've never had so many crossings left." }
+    return "My last adventure {earlier[earlier.size - 1].ending()}."
+  }
+
+  var changed = List<Text>(), number = 0
+  for hops, visit in rope {
+    if not rope[..hops].any(other => other.spot == visit.spot) { continue }
+    number += 1
+    if earlier[at].meadow.rope[hops].level != visit.level { changed.push("{number}") }
+  }
+
+  opening = "I ran this very path in adventure {at + 1},"
+  which = match changed {
+    [] => return "{opening} and made the same choices."
+    [only] => "crossing {only}"
+    else => "crossings {changed.join(" and ")}"
+  }
+
+  "{opening} but chose the other way at {which}. That time, it {earlier[at].ending()}."
+}
+
+// A few paths are each run many times with other choices, so that their tangles are often alike.
+fn sitting(seed: u64) -> List<Meadow> {
+  var rng = random.new(seed)
+  var paths = [overhand, on_its_back, figure_eight, "eeeeeeee ss www nnnn ww sss eee nnn"].map(
+    hops => laid(hops)
+  )
+  while paths.size < 6 {
+    meadow = wandered(u64(rng.below(1_000_000)))
+    if not is_fenced_in(meadow) { paths.push(meadow) }
+  }
+
+  List.filled_by(30, _ => {
+    var meadow = paths[rng.below(paths.size)]
+    for crossing in meadow.tangle().crossings {
+      if rng.below(2) == 0 { meadow.flip(meadow.rope[crossing.over_at].spot) }
+    }
+
+    meadow
+  })
+}
+
+test "every comparison, and the list of adventures, is true word for word" {
+  var everything = ""
+  for seed in 0..100 {
+    var adventures = List<Adventure>(), memories = List<Memory>(), entries = List<Text>()
+    for at, meadow in sitting(u64(seed)) {
+      remains = meadow.tangle().pull().remains
+      (latest, memory) = (Adventure.new(meadow, remains), Memory { meadow, left: remains.passes() })
+      expected = if at == 0 {
+        "Tell me another, and I'll compare them."
+      } else {
+        "{true_likeness(memories, memory.left)} {true_history(memories, memory)}"
+      }
+
+      said = compare(adventures, latest)
+      expect said == "\"That was adventure {at + 1}. {expected}\"" and not vouches(said)
+      everything.add(said)
+
+      hops = meadow.rope.size - 1
+      made = meadow.rope.size - Set.of(meadow.rope.map(visit => visit.spot)).size
+      entries.push(
+        "Adventure {at + 1} took {hops.with_noun("hop", "hops")}, made {made.with_noun("crossing", "crossings")} and {memory.ending()}."
+      )
+      adventures.push(latest)
+      memories.push(memory)
+    }
+
+    expect list(adventures) == entries
+  }
+
+  for words in [
+    "first time", ", too.", "very pattern", "turned over", "mirror image", "same ring",
+    "in disguise", "so many", "My last", "same choices", "at crossing ", "at crossings ",
+  ] {
+    expect everything.contains(words)
+  }
 }
