@@ -23,10 +23,36 @@ table excuse(obstacle: Obstacle) -> Str {
 
 const gaits: List<Text> = ["scampers", "bounds", "lollops", "darts", "skips"]
 
+// The rope has only grown, and each crossing that it had is as it was.
+spec fn is_grown_from(now: Meadow, before: Meadow) -> Bool {
+  before.rope.size <= now.rope.size and every at, visit in before.rope {
+    now.rope[at].spot == visit.spot and (now.rope[at].level == visit.level or is_alone(before, at))
+  }
+}
+
+spec fn is_alone(meadow: Meadow, at: Int) -> Bool {
+  0 <= at < meadow.rope.size
+    and every other, visit in meadow.rope { other == at or visit.spot != meadow.rope[at].spot }
+}
+
+// The rope came back to an earlier spot after this many hops.
+spec fn is_return(meadow: Meadow, at: Int) -> Bool {
+  at < meadow.rope.size
+    and any earlier in 0..at { meadow.rope[earlier].spot == meadow.rope[at].spot }
+}
+
 // Hops until the run is over or a strand is in the way. Returns false if something blocked it.
 pub fn Outing.run(edit self, heading: Heading, hops: Hops, edit lines: List<Text>) -> Bool {
+  claim is_grown_from(@meadow, old @meadow)
+
+  // It never crosses the rope without asking.
+  claim every at in (old @meadow).rope.size..@meadow.rope.size { not is_return(@meadow, at) }
+
   var done = 0
   while done < hops and @meadow.ahead(heading) is :grass {
+    invariant is_grown_from(@meadow, old @meadow)
+    invariant every at in (old @meadow).rope.size..@meadow.rope.size { not is_return(@meadow, at) }
+
     @meadow.hop(heading, :under) catch _ { panic("there was grass ahead") }
     done += 1
   }
@@ -56,6 +82,20 @@ fn Outing.scenery(self, hops: Size) -> Text {
 
 // Answers the rabbit's question, and finishes its run. Returns false if something blocked it.
 pub fn Outing.choose(edit self, level: Level, edit lines: List<Text>) -> Bool {
+  spec before = (old @meadow).rope.size
+  claim is_grown_from(@meadow, old @meadow)
+
+  // It passes the spot that it asked about on the level that was chosen, and crosses nowhere else.
+  claim if (old self).asking_at() is some(spot) {
+    before < @meadow.rope.size
+      and @meadow.rope[before].spot == spot
+      and @meadow.rope[before].level == level
+  } else {
+    @meadow == old @meadow
+  }
+
+  claim every at in before + 1..@meadow.rope.size { not is_return(@meadow, at) }
+
   Question { heading, hops } = @question.take() else {
     lines.push(
       "There's no rope to go {level.name} just here. Send the rabbit across its trail first."
@@ -86,14 +126,35 @@ pub fn Outing.think_again(edit self, edit lines: List<Text>) {
   lines.push("The rabbit thinks better of crossing there.")
 }
 
+// The rope is cut back to its last spot of grass among the first `size`.
+spec fn is_cut_back(now: Meadow, before: Meadow, size: Int) -> Bool {
+  now.rope.size <= size <= before.rope.size
+    and now.rope == before.rope[..now.rope.size]
+    and not is_return(before, now.rope.size - 1)
+    and every at in now.rope.size..size { is_return(before, at) }
+}
+
 fn Outing.step_off_rope(edit self) {
-  while @meadow.is_crossed(@meadow.rope.size - 1) { _ = @meadow.step_back() }
+  claim is_cut_back(@meadow, old @meadow, (old @meadow).rope.size)
+  claim terminates
+
+  while @meadow.is_crossed(@meadow.rope.size - 1) {
+    invariant @meadow.rope.is_prefix_of((old @meadow).rope)
+    invariant every at in @meadow.rope.size..(old @meadow).rope.size { is_return(old @meadow, at) }
+    decreases @meadow.rope.size
+
+    _ = @meadow.step_back()
+  }
 }
 
 // Retraces the last hops, and as many more as it takes to end on grass.
 pub fn Outing.go_back(edit self, hops: Hops, edit lines: List<Text>) {
+  claim is_cut_back(@meadow, old @meadow, max((old @meadow).rope.size - hops, 1))
+
   before = @meadow.rope.size
-  for _ in 0..hops {
+  for done in 0..hops {
+    invariant @meadow.rope.size == before - done and @meadow.rope.is_prefix_of((old @meadow).rope)
+
     if not @meadow.step_back() { break }
   }
 
@@ -110,6 +171,18 @@ pub fn Outing.go_back(edit self, hops: Hops, edit lines: List<Text>) {
 
 // Changes the rabbit's choice at a crossing. Returns false if there's none with that number.
 pub fn Outing.flip(edit self, number: Int, edit lines: List<Text>) -> Bool {
+  spec crossings = (old @meadow).tangle().crossings
+  claim result == (1 <= number <= crossings.size)
+  claim @meadow.rope.size == (old @meadow).rope.size
+
+  // Just the two strands of that crossing change their levels.
+  claim every at, visit in (old @meadow).rope {
+    @meadow.rope[at].spot == visit.spot
+      and (@meadow.rope[at].level != visit.level)
+        == (result
+          and (at == crossings[number - 1].over_at or at == crossings[number - 1].under_at))
+  }
+
   crossing = @meadow.tangle().crossings.first_where(each => each.number == number) else {
     lines.push("This rope has no crossing {number}.")
     return false
