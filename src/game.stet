@@ -157,6 +157,8 @@ fn Game.tell(edit self, actions: [Action], edit lines: List<Text>) {
 
 // Returns false if the action couldn't be finished.
 fn Game.act(edit self, action: Action, edit lines: List<Text>) -> Bool {
+  proved require action is :choose(_) or @outing.asking_at() is none
+
   match action {
     :run(heading, hops) => @outing.run(heading, hops, edit lines)
     :choose(level) => @outing.choose(level, edit lines)

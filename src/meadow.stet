@@ -134,6 +134,10 @@ pub spec fn Meadow.can_hop(self, heading: Heading) -> Bool {
   any landing: Spot { @can_land(heading, landing) }
 }
 
+pub spec fn Meadow.faces_strand(self, heading: Heading) -> Bool {
+  @can_hop(heading) and @rabbit().next(heading) is some(next) and not is_grass(@rope, next)
+}
+
 // What a rabbit with this heading finds at a spot.
 fn Meadow.ground(self, spot: Spot, heading: Heading) -> Ground {
   proved require hops_to(@rabbit(), heading, spot) >= 1
@@ -231,11 +235,43 @@ pub fn Meadow.flip(edit self, spot: Spot) {
       and (@rope[at].level != visit.level) == (visit.spot == spot)
   }
 
+  claim every heading: Heading {
+    if (old self).faces_strand(heading) { @faces_strand(heading) }
+  }
+
   @rope = @rope.map(visit => if visit.spot == spot {
     Visit { ..visit, level: visit.level.opposite }
   } else {
     visit
   })
+
+  prove every heading: Heading {
+    if (old self).faces_strand(heading) { @faces_strand(heading) }
+  } by {
+    levels_block_nothing(old self, self, heading)
+  }
+}
+
+proof fn levels_block_nothing(a: Meadow, b: Meadow, heading: Heading) {
+  require a.rope.size == b.rope.size, a.faces_strand(heading)
+  require every at, visit in a.rope {
+    b.rope[at].spot == visit.spot and b.rope[at].heading == visit.heading
+  }
+
+  claim b.faces_strand(heading)
+
+  prove every spot: Spot { is_grass(a.rope, spot) == is_grass(b.rope, spot) }
+  prove every spot: Spot {
+    if can_cross(a.rope, spot, heading) { can_cross(b.rope, spot, heading) }
+  } by {
+    prove every at in 0..a.rope.size {
+      if can_cross_at(a.rope, at, spot, heading) { can_cross_at(b.rope, at, spot, heading) }
+    }
+  }
+
+  prove every landing: Spot {
+    if a.can_land(heading, landing) { b.can_land(heading, landing) }
+  }
 }
 
 // Whether another strand shares the spot where the rope is after this many hops.

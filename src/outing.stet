@@ -8,6 +8,8 @@ import ./words { Hops }
 data Question { heading: Heading, hops: Hops }
 
 pub type Outing { pub readonly meadow: Meadow, question: Question? = none }
+  // A question is always about a strand that's right ahead, and can be crossed.
+  claim if @question is some(asked) { @meadow.faces_strand(asked.heading) }
 
 pub fn Outing.new(take meadow: Meadow) -> Outing { Outing { meadow } }
 
@@ -43,6 +45,7 @@ spec fn is_return(meadow: Meadow, at: Int) -> Bool {
 
 // Hops until the run is over or a strand is in the way. Returns false if something blocked it.
 pub fn Outing.run(edit self, heading: Heading, hops: Hops, edit lines: List<Text>) -> Bool {
+  proved require @asking_at() is none
   claim is_grown_from(@meadow, old @meadow)
 
   // It never crosses the rope without asking.
@@ -90,6 +93,7 @@ pub fn Outing.choose(edit self, level: Level, edit lines: List<Text>) -> Bool {
     before < @meadow.rope.size
       and @meadow.rope[before].spot == spot
       and @meadow.rope[before].level == level
+      and is_return(@meadow, before)
   } else {
     @meadow == old @meadow
   }
@@ -120,6 +124,8 @@ pub fn Outing.choose(edit self, level: Level, edit lines: List<Text>) -> Bool {
 
 // Drops the question. A rabbit that was partway across several strands goes back to the grass.
 pub fn Outing.think_again(edit self, edit lines: List<Text>) {
+  claim @asking_at() is none
+
   if @question.take() is none { return }
 
   @step_off_rope()
@@ -135,6 +141,7 @@ spec fn is_cut_back(now: Meadow, before: Meadow, size: Int) -> Bool {
 }
 
 fn Outing.step_off_rope(edit self) {
+  proved require @question is none
   claim is_cut_back(@meadow, old @meadow, (old @meadow).rope.size)
   claim terminates
 
@@ -149,6 +156,7 @@ fn Outing.step_off_rope(edit self) {
 
 // Retraces the last hops, and as many more as it takes to end on grass.
 pub fn Outing.go_back(edit self, hops: Hops, edit lines: List<Text>) {
+  proved require @asking_at() is none
   claim is_cut_back(@meadow, old @meadow, max((old @meadow).rope.size - hops, 1))
 
   before = @meadow.rope.size
