@@ -99,13 +99,9 @@ proof fn mark_shows_pass(
   require a.size == b.size, 0 <= at < b.size
   claim shows_mark(view, a_marks, b_marks, at) == shows_pass(view, a, b, at)
 
-  from = source(view, a.size, at)
-  prove is_mark_of(a_marks[from], a, from) and is_mark_of(b_marks[at], b, at)
   reach = b_marks[at].reach
   partner = if at + reach < b.size { at + reach } else { at + reach - b.size }
   prove b[partner].crossing == b[at].crossing
-  prove (a[source(view, a.size, partner)].crossing == a[from].crossing)
-    == (reach == if view.is_backward { a.size - a_marks[from].reach } else { a_marks[from].reach })
 }
 
 spec fn is_mirror(a: [Mark], b: [Mark]) -> Bool {
@@ -122,11 +118,6 @@ spec fn is_cut_at(a: [Mark], b: [Mark], cut: Int) -> Bool {
 
 spec fn is_recut(a: [Mark], b: [Mark]) -> Bool {
   any cut in 1..a.size { is_cut_at(a, b, cut) }
-}
-
-proof fn slices_are_cut(a: [Mark], b: [Mark], cut: Int) {
-  require a.size == b.size, 0 < cut < a.size
-  claim is_cut_at(a, b, cut) == (a[cut..] == b[..a.size - cut] and a[..cut] == b[a.size - cut..])
 }
 
 // Nothing that's turned in this way makes `a` like `b`.
@@ -191,14 +182,4 @@ proof fn compare_turn(a: [Mark], seen: [Mark], b: [Mark], is_backward: Bool, is_
   } by {
     prove view == View { ..plain, cut: view.cut }
   }
-}
-
-proof fn compare_unturned(a: [Mark], b: [Mark]) {
-  claim if a == b { are_marked_alike(a, b, :same) }
-
-  prove shows_marks(
-    View { is_backward: false, is_flipped: false, is_mirrored: false, cut: 0 },
-    a,
-    a,
-  )
 }

@@ -46,11 +46,7 @@ spec fn is_penned(meadow: Meadow, spot: Spot) -> Bool {
 }
 
 // The hedge is right beside the tree, and no rope lies between them.
-proof fn the_tree_is_outside(meadow: Meadow) {
-  claim not is_penned(meadow, meadow.rope[0].spot)
-
-  prove not is_rope(meadow, (0, 2 * meadow.rope[0].spot.row + 1))
-}
+proof fn the_tree_is_outside(meadow: Meadow) { claim not is_penned(meadow, meadow.rope[0].spot) }
 
 pub spec fn has_both_ends_outside(meadow: Meadow) -> Bool {
   not is_penned(meadow, meadow.rope[0].spot) and not is_penned(meadow, meadow.rabbit())

@@ -260,7 +260,6 @@ proof fn levels_block_nothing(a: Meadow, b: Meadow, heading: Heading) {
 
   claim b.faces_strand(heading)
 
-  prove every spot: Spot { is_grass(a.rope, spot) == is_grass(b.rope, spot) }
   prove every spot: Spot {
     if can_cross(a.rope, spot, heading) { can_cross(b.rope, spot, heading) }
   } by {

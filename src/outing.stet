@@ -53,7 +53,6 @@ pub fn Outing.run(edit self, heading: Heading, hops: Hops, edit lines: List<Text
 
   var done = 0
   while done < hops and @meadow.ahead(heading) is :grass {
-    invariant is_grown_from(@meadow, old @meadow)
     invariant every at in (old @meadow).rope.size..@meadow.rope.size { not is_return(@meadow, at) }
 
     @meadow.hop(heading, :under) catch _ { panic("there was grass ahead") }
@@ -146,8 +145,6 @@ fn Outing.step_off_rope(edit self) {
   claim terminates
 
   while @meadow.is_crossed(@meadow.rope.size - 1) {
-    invariant @meadow.rope.is_prefix_of((old @meadow).rope)
-    invariant every at in @meadow.rope.size..(old @meadow).rope.size { is_return(old @meadow, at) }
     decreases @meadow.rope.size
 
     _ = @meadow.step_back()

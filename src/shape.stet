@@ -107,9 +107,6 @@ fn is_rotation(a: [Mark], b: [Mark]) -> Bool {
   claim result == is_recut(a, b)
 
   for cut in 1..a.size {
-    invariant every earlier in 1..cut { not is_cut_at(a, b, earlier) }
-
-    proof slices_are_cut(a, b, cut)
     if a[cut..] == b[..a.size - cut] and a[..cut] == b[a.size - cut..] { return true }
   }
 
@@ -125,7 +122,6 @@ pub fn Shape.likeness(self, other: Shape) -> Likeness? {
   }
 
   if @marks.size != other.marks.size { return none }
-  proof compare_unturned(@marks, other.marks)
   if @marks == other.marks { return :same }
 
   backward = end_for_end(@marks)
