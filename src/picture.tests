@@ -36,3 +36,17 @@ test "at each crossing, the upper strand is drawn whole and the lower one has ga
     }
   }
 }
+
+test "each crossing has its own number beside it, and the map has no others" (seed: u64) {
+  meadow = wandered(seed)
+  map = draw(meadow, none)
+  crossings = meadow.tangle().crossings
+  for crossing in crossings {
+    spot = meadow.rope[crossing.under_at].spot
+    label = map[2 * spot.row].char_list()[4 * spot.column + 5..][..3].map(char => "{char}").join("")
+    expect label.trim().to_int() == crossing.number
+  }
+
+  digits = map.sum(line => line.bytes.count(byte => byte.is_digit()))
+  expect digits == crossings.sum(crossing => "{crossing.number}".size)
+}
