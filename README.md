@@ -28,20 +28,52 @@ what the rabbit understands, and `ideas` has more paths to try. Nothing here is 
 knot that has to hold.
 
 ## What's proved
-- Wherever the rope meets itself, one strand is over and one is under. The list of crossings has
-  each such meeting once, and nothing else.
-- A hop crosses on the level that it's given, and changes no earlier crossing. A refused hop changes
-  nothing, a step back removes just the last hop, and a flip changes just one crossing.
+These hold for every call that returns. That the program never panics is only tested.
+
+**The rope** (src/meadow.stet, src/outing.stet)
+- The rope runs unbroken from the tree, and never lies along itself. Wherever it meets itself, both
+  strands run straight and at right angles, and one is over and one is under.
+- A hop is allowed just when there's grass straight ahead, with nothing before it but single strands
+  that lie straight across the way. A refused hop changes nothing. The reason given is only tested.
+- The rabbit only asks about a strand that it can cross. A run never crosses without an answer, an
+  answer crosses that spot on the level chosen, and neither changes an earlier crossing.
+- Going back removes the hops asked for, or all that there are, and as many more as it takes to end
+  on grass. What `back` does during a question is only tested.
+- A flip changes just the crossing with that number.
+- The list of crossings has each meeting once, and nothing else. They're numbered from 1 in the
+  order made, and each has the hand that its strands have on the ground.
+
+**The pull** (src/tangle.stet, src/fence.stet, src/paint.stet)
+- The rabbit counts as fenced in just when rope closes off some ground around it, and the tree never
+  is. No pull is reported or remembered unless both ends are outside.
 - A pull ends. Each of its steps removes a bare loop, or a bare overlap whose two crossings twist
   opposite ways and have the same strand on top. Nothing else is removed, and no such loop or
   overlap is left.
-- A tangle that can be three-colored, such as an overhand, never pulls straight (src/paint.stet).
-- The report of a pull ends with the warning that it's no proven or safe knot if any crossing is
-  left, and otherwise with the news that the rope is straight.
+- A tangle that can be three-colored, such as an overhand, never pulls straight.
+- If any crossing is left, the report of a pull ends with the words "this is not a proven knot, and
+  it is not safe to trust with any weight". That they reach the screen is only tested.
+
+**Comparisons** (src/alike.stet, src/journal.stet)
+- Two tangles are only found alike if their crossings match one for one, in order, level and hand:
+  as they lie, turned, in a mirror or with their ends joined, whichever is said. If no likeness is
+  found, none of those four fits.
+- The earlier adventure that's picked is the first of those found most alike. Putting that into
+  words is only tested.
+
+The proofs stop at patterns of crossings. That a real rope can make those two moves, and that a
+pattern settles which tangle it is, are taken from knot theory.
 
 ## What's only tested
-- Which hops are allowed, which way each crossing twists, and whether the rabbit is fenced in.
-- That no slip changes the rope's Jones polynomial, as no move of a real rope can.
-- That tangles that are named, or called alike, have the polynomials to match.
-- That the narration matches the rope, and that no other line speaks of knots or safety.
-- Reading a tale, the rabbit's questions and the map.
+The tests judge knots by the Jones polynomial, at one point. It can show that two tangles differ,
+but not that they're the same.
+- That no slip changes the polynomial, on random ropes.
+- How a tangle is split into clumps, and all that the rabbit says of them. This is compared word for
+  word with a plain model that names each clump by its polynomial. It's tried on every stuck tangle
+  of up to four crossings, which is every one that gets a name, on every pair of those in a row, and
+  on random ropes.
+- The words of each comparison and of the list of adventures, against a plain model.
+- That the narration matches the rope and the slips, and that no line but the warning uses words
+  such as "knot", "safe" or "trust".
+- That the rabbit does what was typed, pulls whenever it isn't fenced in, and only rests on its rope
+  while it's asking.
+- Reading a tale, holding the rest of one during a question, and the map.
