@@ -25,7 +25,7 @@ pub fn Heading.is_across(self, other: Heading) -> Bool {
 }
 
 // How many hops with this heading lead from one spot to another. It's 0 or less if none do.
-pub spec fn hops_to(from: Spot, heading: Heading, to: Spot) -> Int {
+spec fn hops_to(from: Spot, heading: Heading, to: Spot) -> Int {
   match heading {
     :north => if to.column == from.column { from.row - to.row } else { 0 }
     :south => if to.column == from.column { to.row - from.row } else { 0 }
@@ -106,7 +106,7 @@ pub type Obstacle = hedge | tree | own_trail | bend
 
 type Ground = grass | strand(at: Size) | blocked(Obstacle)
 
-pub spec fn is_grass(rope: [Visit], spot: Spot) -> Bool {
+spec fn is_grass(rope: [Visit], spot: Spot) -> Bool {
   every visit in rope { visit.spot != spot }
 }
 
@@ -122,7 +122,7 @@ spec fn can_cross(rope: [Visit], spot: Spot, heading: Heading) -> Bool {
 }
 
 // The landing is grass straight ahead, and the rabbit can cross whatever comes before it.
-pub spec fn Meadow.can_land(self, heading: Heading, landing: Spot) -> Bool {
+spec fn Meadow.can_land(self, heading: Heading, landing: Spot) -> Bool {
   hops = hops_to(@rabbit(), heading, landing)
   hops >= 1 and is_grass(@rope, landing) and every spot: Spot {
     if 0 < hops_to(@rabbit(), heading, spot) < hops { can_cross(@rope, spot, heading) }
@@ -130,7 +130,7 @@ pub spec fn Meadow.can_land(self, heading: Heading, landing: Spot) -> Bool {
 }
 
 // The whole rule for which hops are allowed.
-pub spec fn Meadow.can_hop(self, heading: Heading) -> Bool {
+spec fn Meadow.can_hop(self, heading: Heading) -> Bool {
   any landing: Spot { @can_land(heading, landing) }
 }
 
@@ -319,7 +319,7 @@ spec fn Meadow.is_handed_truly(self, crossing: Crossing) -> Bool {
 }
 
 // The rabbit makes a crossing when it comes to the spot for the second time.
-pub spec fn made_at(crossing: Crossing) -> Int { max(crossing.over_at, crossing.under_at) }
+spec fn made_at(crossing: Crossing) -> Int { max(crossing.over_at, crossing.under_at) }
 
 spec fn are_numbered_as_made(crossings: [Crossing]) -> Bool {
   every i, a in crossings {

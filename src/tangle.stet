@@ -49,7 +49,7 @@ spec fn hops_before(pass: Pass) -> Int {
 }
 
 // The passes go through each crossing once on each level, in their order along the rope.
-pub spec fn is_walk(passes: [Pass], crossings: [Crossing]) -> Bool {
+spec fn is_walk(passes: [Pass], crossings: [Crossing]) -> Bool {
   (every pass in passes { crossings.has(pass.crossing) })
     and (every crossing in crossings {
       passes.has(Pass { crossing, level: :over }) and passes.has(Pass { crossing, level: :under })
