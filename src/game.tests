@@ -37,6 +37,13 @@ test "several questions can be answered at once" {
   expect crossings(after(["e4 n2 w2", "She ducks under the rope, heading south 4"])) == "o1 u1"
 }
 
+test "answers skip a crossing where the tale has already chosen" {
+  expect crossings(after(["e6 n2 w3 s4 e2 n3 under e4", "over over"])) == "u1 o2 u3 o1 u2 o3"
+
+  // A choice that comes later on the answer's own line waits for its turn.
+  expect crossings(after(["e3 n w2 n e", "over, south, under"])) == "o2 u1 o1 u2"
+}
+
 test "a run that ends on a strand goes on to the grass, and asks about each strand" {
   game = after(["e3 n w2 n e s", "over", "under"])
   expect crossings(game) == "o2 u1 o1 u2"
