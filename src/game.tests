@@ -1,6 +1,6 @@
 import random
 import ./fence { is_fenced_in }
-import ./helpers { spelled, vouches, warning }
+import ./helpers { spelled, vouches, wandered, warning }
 import ./jones { jones }
 import ./meadow { Heading, Spot }
 import ./tangle { Level }
@@ -237,6 +237,30 @@ fn hops_of(meadow: Meadow) -> List<Hop> {
       :plain(visit.heading)
     }
   })
+}
+
+// The tale makes some of the choices, and the rest are given as answers, a few to a line.
+test "each crossing gets the choice that was meant for it, wherever that was typed" (seed: u64) {
+  var rng = random.new(seed), meant = wandered(seed)
+  while meant.is_crossed(meant.rope.size - 1) { _ = meant.step_back() }
+
+  var tale = List<Text>(), answers = List<Text>(), is_crossing = false, is_asked = false
+  for done, hop in hops_of(meant) {
+    // One hop takes the rabbit across any strands, as far as the grass.
+    if not is_crossing {
+      tale.push(meant.rope[done + 1].heading.name)
+      is_asked = false
+    }
+
+    is_crossing = hop is :across(_)
+    :across(level) = hop else continue
+    is_asked = is_asked or rng.below(2) == 0
+    if is_asked { answers.push(level.name) } else { tale.push(level.name) }
+  }
+
+  var game = after([tale.join(", ")])
+  for line in answers.chunks(1 + rng.below(5)) { _ = game.reply(line.join(" ")) }
+  expect hops_of(game.outing.meadow) == hops_of(meant) and game.outing.asking_at() is none
 }
 
 fn number_in(word: Str) -> Int { word.trim_suffix(".").to_int() else panic("not a number") }
