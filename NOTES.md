@@ -22,7 +22,7 @@
 - A rabbit that's fenced in by its rope can't pull, since the outcome would depend on how its end
   got out.
 - A question holds the rest of the tale until it's answered. A new direction, `pull` or `back` drops
-  both. One line can answer several questions.
+  both. One line can answer several questions, and skips the crossings where the tale has chosen.
 - During a question, a plain `back` takes back only the question, and any hops onto the rope.
 - Unknown words are passed over as story, but a line with a stray or bad number is refused whole.
 - Up, down, left and right are the map's directions, and count only with a number or on their own.

@@ -130,12 +130,16 @@ fn Game.tell(edit self, actions: [Action], edit lines: List<Text>) {
   var plan = (replace(edit @held, []) + actions[first_move..]).reversed()
   loop {
     is_asking = @outing.asking_at() is not none
-    if is_asking and answers.is_empty() and plan.last() is not some(:choose(_)) {
+    has_choice = plan.last() is some(:choose(_))
+    if is_asking and answers.is_empty() and not has_choice {
       @held = plan.reversed()
       break
     }
 
-    edit source = if plan.is_empty() or (is_asking and not answers.is_empty()) {
+    // Where the held tale makes its own choice, there's no question to answer.
+    is_in_held_tale = plan.size > actions.size - first_move
+    needs_answer = is_asking and not (is_in_held_tale and has_choice)
+    edit source = if plan.is_empty() or (needs_answer and not answers.is_empty()) {
       answers
     } else {
       plan
