@@ -66,6 +66,14 @@ test "going back never leaves the rabbit on its rope" {
   expect said(["back"]) == "The rabbit is already at the tree."
 }
 
+test "during a question, hops are still counted back from where the rabbit stands" {
+  expect said(["e4 n2 w2 s4", "back 1"]) == "The rabbit backs up 1 hop, gathering in the rope."
+  expect hops_of(after(["e4 n2 w2 s4", "back 1"]).outing.meadow).size == 8
+
+  // Here it's on the first of two strands, after 9 hops.
+  expect hops_of(after(["e3 n w2 n e s", "over", "back 2"]).outing.meadow).size == 7
+}
+
 test "a tale stops where it's blocked" {
   expect said(["north 9223372036854775807, east"]) == """
     The rabbit skips 3 hops north, through the thistles.
