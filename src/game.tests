@@ -306,6 +306,13 @@ fn Follower.hear(edit self, line: Str) {
   }
 }
 
+// The path without its last hops, and without any more that would leave it on the rope.
+fn taken_back(path: [Hop], hops: Int) -> List<Hop> {
+  var rest = copy path[..max(path.size - hops, 0)]
+  while rest.last() is some(:across(_)) { _ = rest.pop() }
+  rest
+}
+
 test "in any sitting, the rabbit does as it's told, and tells where it went" (seed: u64) {
   var rng = random.new(seed), game = Game.new(), follower = Follower {}
   for _ in 0..300 {
@@ -313,6 +320,8 @@ test "in any sitting, the rabbit does as it's told, and tells where it went" (se
     typed: Text = match rng.below(60) {
       0 => "new"
       1 | 2 => "again {1 + rng.below(3)}"
+      3..=9 if was_asking => ["back", "back 1", "back 2"][rng.below(3)]
+      3 => "back"
       else => random_line(edit rng, was_asking)
     }
 
@@ -336,11 +345,8 @@ test "in any sitting, the rabbit does as it's told, and tells where it went" (se
         expect path.size - start.size <= number_in(count)
         expect (path.size - start.size < number_in(count)) == is_cut_short
       }
-      ["back", count] if not was_asking => {
-        var expected = start.first_items(max(start.size - number_in(count), 0)).map(hop => hop)
-        while expected.last() is some(:across(_)) { _ = expected.pop() }
-        expect path == expected
-      }
+      ["back", count] => expect path == taken_back(start, number_in(count)) and not is_asking
+      ["back"] => expect path == taken_back(start, if was_asking { 0 } else { 1 }) and not is_asking
       ["again", count] if number_in(count) <= adventures =>
         expect path == follower.pulled[number_in(count) - 1]
       ["pull"] if not was_asking =>
