@@ -24,6 +24,7 @@
 - A question holds the rest of the tale until it's answered. A new direction, `pull` or `back` drops
   both. One line can answer several questions, and skips the crossings where the tale has chosen.
 - During a question, a plain `back` takes back only the question, and any hops onto the rope.
+  With a number, it counts the hops from where the rabbit stands.
 - Unknown words are passed over as story, but a line with a stray or bad number is refused whole.
 - Up, down, left and right are the map's directions, and count only with a number or on their own.
 - "Pull" is only story if a run follows it in the same clause, as in "she pulls the rope east".

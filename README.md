@@ -38,7 +38,7 @@ These hold for every call that returns. That the program never panics is only te
 - The rabbit only asks about a strand that it can cross. A run never crosses without an answer, an
   answer crosses that spot on the level chosen, and neither changes an earlier crossing.
 - Going back removes the hops asked for, or all that there are, and as many more as it takes to end
-  on grass. What `back` does during a question is only tested.
+  on grass, even during a question. What `back` does without a number is only tested.
 - A flip changes just the crossing with that number.
 - The list of crossings has each meeting once, and nothing else. They're numbered from 1 in the
   order made, and each has the hand that its strands have on the ground.

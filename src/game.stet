@@ -2,7 +2,7 @@
 import ./fence { is_fenced_in }
 import ./journal { Adventure }
 import ./meadow { Meadow }
-import ./outing { Outing }
+import ./outing { Outing, is_cut_back }
 import ./picture
 import ./report
 import ./words { Action }
@@ -68,7 +68,7 @@ pub fn Game.reply(edit self, line: Str) -> List<Text> {
 fn Game.obey(edit self, line: Str, edit lines: List<Text>) {
   match words.read(line) {
     :tale(actions) => @tell(actions, edit lines)
-    :back(hops) => @go_back(hops, edit lines)
+    :back(count) => @go_back(count, edit lines)
     :flip(number) => if @outing.flip(number, edit lines) { @show(edit lines) }
     :again(number) => @lay_again(number else @adventures.size, edit lines)
     :start_over =>
@@ -107,10 +107,19 @@ fn Game.lay_again(edit self, number: Int, edit lines: List<Text>) {
 }
 
 // While the rabbit is asking, a plain "back" only takes back the question.
-fn Game.go_back(edit self, hops: words.Hops, edit lines: List<Text>) {
-  was_asking = @outing.asking_at() is not none
-  @drop_question(edit lines)
-  if not was_asking or hops > 1 { @outing.go_back(hops, edit lines) }
+fn Game.go_back(edit self, count: words.Hops?, edit lines: List<Text>) {
+  spec before = (old @outing).meadow
+  claim if count is some(hops) {
+    is_cut_back(@outing.meadow, before, max(before.rope.size - hops, 1))
+  }
+
+  if count is none and @outing.asking_at() is not none {
+    @drop_question(edit lines)
+  } else {
+    @held.clear()
+    @outing.go_back(count else 1, edit lines)
+  }
+
   @show(edit lines)
 }
 

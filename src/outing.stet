@@ -132,7 +132,7 @@ pub fn Outing.think_again(edit self, edit lines: List<Text>) {
 }
 
 // The rope is cut back to its last spot of grass among the first `size`.
-spec fn is_cut_back(now: Meadow, before: Meadow, size: Int) -> Bool {
+pub spec fn is_cut_back(now: Meadow, before: Meadow, size: Int) -> Bool {
   now.rope.size <= size <= before.rope.size
     and now.rope == before.rope[..now.rope.size]
     and not is_return(before, now.rope.size - 1)
@@ -151,11 +151,11 @@ fn Outing.step_off_rope(edit self) {
   }
 }
 
-// Retraces the last hops, and as many more as it takes to end on grass.
+// Drops any question, and retraces the last hops, and as many more as it takes to end on grass.
 pub fn Outing.go_back(edit self, hops: Hops, edit lines: List<Text>) {
-  proved require @asking_at() is none
   claim is_cut_back(@meadow, old @meadow, max((old @meadow).rope.size - hops, 1))
 
+  @question = none
   before = @meadow.rope.size
   for done in 0..hops {
     invariant @meadow.rope.size == before - done and @meadow.rope.is_prefix_of((old @meadow).rope)

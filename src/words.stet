@@ -9,7 +9,7 @@ pub type Action = run(Heading, Hops) | choose(Level) | pull
 
 pub type Request =
   | tale(List<Action>)
-  | back(Hops)
+  | back(Hops?)
   | flip(Int)
   | again(Int?)
   | start_over
@@ -135,7 +135,7 @@ pub fn read(typed: Str) -> Request {
   line = typed.lower_ascii()
   match words_of(line.trim().trim_chars(clause_ends)) {
     [] | ["look"] | ["map"] => :look
-    ["back" | "undo"] => :back(1)
+    ["back" | "undo"] => :back(none)
     ["back" | "undo", count] if hops_named(count) is some(hops) => :back(hops)
     ["flip", word] if word.to_int() is some(number) => :flip(number)
     ["flip", ..] => fail Puzzle.no_crossing
