@@ -34,6 +34,21 @@ test "a line that can't be followed is refused whole" {
   }
 }
 
+test "a number in words is never lost where it may have counted hops" {
+  expect actions("right three up") == "east 3, north 1"
+  line = each(
+    "three hops due east",
+    "two big hops north",
+    "east, three hops",
+    "east 3, then two more hops",
+    "east thirteen",
+    "east twice",
+    "east two hundred",
+    "twenty-one hops east",
+  )
+  expect read(line) fails _
+}
+
 test "a tale reads back as it was told" (runs: List<(Heading, Hops)>) {
   tale = runs.map(((heading, hops)) => "{heading.name} {hops}, ").join("") + "pull"
   expect actions(tale) == tale
