@@ -49,6 +49,39 @@ test "a number in words is never lost where it may have counted hops" {
   expect read(line) fails _
 }
 
+const lengths: List<(Text, Int)> = [
+  ("one", 1),
+  ("two", 2),
+  ("seven", 7),
+  ("twelve", 12),
+  ("thirteen", 13),
+  ("twenty", 20),
+  ("twenty-one", 21),
+  ("forty two", 42),
+  ("a dozen", 12),
+  ("one hundred", 100),
+  ("twice", 2),
+  ("3", 3),
+  ("40", 40),
+]
+
+test "a run has the length that it was given, however that's worded, or the line is refused" {
+  for (words, hops) in lengths {
+    for between in ["", "hops", "for", "big leaps", "hops due", "about", ",", "and runs", ". Go"] {
+      for run in ["{words} {between} east", "east {between} {words}"] {
+        heard = actions("north 2, she runs {run}, over") catch _ {
+          // A digit or a word from one to twelve has to be understood when it's beside its heading.
+          is_plain = words is "one" | "two" | "seven" | "twelve" | "3" | "40"
+          expect not (is_plain and between is "" | "hops" | "for")
+          continue
+        }
+
+        expect heard == "north 2, east {hops}, over"
+      }
+    }
+  }
+}
+
 test "a tale reads back as it was told" (runs: List<(Heading, Hops)>) {
   tale = runs.map(((heading, hops)) => "{heading.name} {hops}, ").join("") + "pull"
   expect actions(tale) == tale
