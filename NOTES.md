@@ -26,6 +26,9 @@
 - During a question, a plain `back` takes back only the question, and any hops onto the rope.
   With a number, it counts the hops from where the rabbit stands.
 - Unknown words are passed over as story, but a line with a stray or bad number is refused whole.
+- A run's length is in digits, or a word from "one" to "twelve". Any other number in words is story,
+  unless it may have been meant as a length. So "three leaps due east", "east twenty" and "east 3,
+  then two more hops" are refused, and so is "she ate two carrots and ran east".
 - Up, down, left and right are the map's directions, and count only with a number or on their own.
 - "Pull" is only story if a run follows it in the same clause, as in "she pulls the rope east".
 - Crossings are numbered in the order that they were made, and keep their numbers through a pull.

@@ -23,6 +23,7 @@ pub table Puzzle | message: Str {
   no_action      | "The rabbit twitches an ear. Tell it which way to go, as in \"east 3\", or say \"help\"."
   bad_number     | "The rabbit counts in whole hops, from 1 up to as many as it can imagine."
   stray_number   | "That many hops, but which way? Put the number beside north, south, east or west."
+  unclear_number | "The rabbit isn't sure how far to go. Put a number in digits beside each direction, as in \"east 3\"."
   no_crossing    | "Name one crossing by its number on the map, as in \"flip 2\"."
 }
 
@@ -47,6 +48,17 @@ table action_named(word: Str) -> Action? {
 const number_words: List<Text> = [
   "one", "two", "three", "four", "five", "six", "seven", "eight", "nine", "ten", "eleven", "twelve",
 ]
+
+// The rabbit knows that these are numbers, but can't count hops by them.
+const hard_number_words: List<Text> = [
+  "zero", "twice", "thrice", "couple", "dozen", "thirteen", "fourteen", "fifteen", "sixteen",
+  "seventeen", "eighteen", "nineteen", "twenty", "thirty", "forty", "fifty", "sixty", "seventy",
+  "eighty", "ninety", "hundred", "thousand", "million",
+]
+
+fn spells_number(word: Str) -> Bool {
+  word.split('-').all(part => number_words.has(part) or hard_number_words.has(part))
+}
 
 // Words that may come between a heading and its number.
 fn is_padding(word: Str) -> Bool {
@@ -85,48 +97,84 @@ fn words_of(clause: Str) -> List<Text> {
   words
 }
 
+type Clause {
+  actions: List<Action> = [],
+  // It has a direction with no number, which is taken as one hop.
+  has_bare_run: Bool = false,
+  // The numbers in words that belong to no direction.
+  spare_numbers: List<Text> = [],
+}
+
 // A number belongs to the heading before it, or failing that to the one after it.
-fn read_clause(clause: [Text]) -> List<Action> {
-  words = clause.filter(word => not is_padding(word))
+fn read_clause(written: [Text]) -> Clause {
+  words = written.filter(word => not is_padding(word))
   is_only_directions = words.all(is_direction)
-  var actions = List<Action>(), at = 0
+  var clause = Clause {}, at = 0
   while at < words.size {
     (word, next) = (words[at], words.get(at + 1) else "")
     at += 1
     if heading_named(word) is some(heading) {
       if hops_named(next) is some(hops) {
-        actions.push(:run(heading, hops))
+        clause.actions.push(:run(heading, hops))
         at += 1
       } else if not is_ambiguous(word) or is_only_directions {
-        actions.push(:run(heading, 1))
+        clause.actions.push(:run(heading, 1))
+        clause.has_bare_run = true
       }
     } else if heading_named(next) is some(heading) and hops_named(word) is some(hops) {
-      actions.push(:run(heading, hops))
+      clause.actions.push(:run(heading, hops))
       at += 1
     } else if has_digit(word) {
       fail Puzzle.stray_number
+    } else if spells_number(word) {
+      clause.spare_numbers.push(word)
     } else if action_named(word) is some(action) {
-      actions.push(action)
+      clause.actions.push(action)
     }
   }
 
+  if clause.actions.is_empty() and counts_hops(written) { fail Puzzle.stray_number }
+
+  last_run = clause.actions.find_last_where(action => action is :run(_, _)) else return clause
+  if not clause.spare_numbers.all(word => number_words.has(word)) { fail Puzzle.unclear_number }
+
   // In "she pulls the rope east", the rabbit is only dragging it along.
-  last_run = actions.find_last_where(action => action is :run(_, _)) else return actions
-  actions[..last_run].filter(action => action is not :pull) + actions[last_run..]
+  clause.actions =
+    clause.actions[..last_run].filter(action => action is not :pull) + clause.actions[last_run..]
+  clause
 }
 
 fn is_direction(word: Text) -> Bool {
-  word is "go" or heading_named(word) is not none or has_digit(word)
+  word is "go" or heading_named(word) is not none or has_digit(word) or spells_number(word)
 }
 
-fn read_tale(line: Str) -> List<Action> {
-  var actions = List<Action>()
-  for sentence in line.split_in(clause_ends) {
-    for clause in words_of(sentence).split_where(word => word is "and" | "then") {
-      actions.append(read_clause(clause))
+// As in "two hops" or "one more step".
+fn counts_hops(written: [Text]) -> Bool {
+  words = written.filter(word => word != "more")
+  for at in 1..words.size {
+    if spells_number(words[at - 1]) and words[at] is "hop" | "hops" | "step" | "steps" {
+      return true
     }
   }
 
+  false
+}
+
+fn read_tale(line: Str) -> List<Action> {
+  var clauses = List<Clause>()
+  for sentence in line.split_in(clause_ends) {
+    for written in words_of(sentence).split_where(word => word is "and" | "then") {
+      clauses.push(read_clause(written))
+    }
+  }
+
+  // In "three leaps due east", one hop would be a wrong guess. In "one day she ran east", it isn't.
+  if clauses.any(clause => clause.has_bare_run)
+      and clauses.any(clause => clause.spare_numbers.any(word => word != "one")) {
+    fail Puzzle.unclear_number
+  }
+
+  actions = clauses.flat_map(clause => copy clause.actions)
   if actions.is_empty() { fail Puzzle.no_action }
   actions
 }

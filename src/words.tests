@@ -22,6 +22,11 @@ test actions {
   "She comes up out of her hole, runs south 2 and dives right under!" => "south 2, under"
   "“Carrots!” she cries, and tugs"        => "pull"
   "she pulls the rope east 3 and pulls"   => "east 3, pull"
+  "One morning she ran east"              => "east 1"
+  "Two crows watch her run east 3 in three big hops" => "east 3"
+  "With two quick hops she's over"        => "over"
+  "One, two, three, pull!"                => "pull"
+  "She blinks twice, and runs north two"  => "north 2"
   " Look. "                               => "not a tale"
 }
 
@@ -46,7 +51,7 @@ test "a number in words is never lost where it may have counted hops" {
     "east two hundred",
     "twenty-one hops east",
   )
-  expect read(line) fails _
+  expect read(line) fails :stray_number | :unclear_number
 }
 
 const lengths: List<(Text, Int)> = [
