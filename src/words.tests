@@ -30,6 +30,13 @@ test actions {
   " Look. "                               => "not a tale"
 }
 
+test "curly quotes and dashes don't hide a word" {
+  expect actions("“Under!” she cries, and runs west 1") == "under, west 1"
+  expect actions("She runs east—then north 2") == "east 1, north 2"
+  expect actions("east… north 2") == "east 1, north 2"
+  expect actions("“east 3”") == "east 3"
+}
+
 test "a line that can't be followed is refused whole" {
   expect read("carrots") fails :no_action
   expect read("east 2, nrth 3") fails :stray_number
