@@ -37,6 +37,33 @@ test "curly quotes and dashes don't hide a word" {
   expect actions("“east 3”") == "east 3"
 }
 
+test "a line means the same, however it's quoted, spaced and punctuated" {
+  for (open, close) in [
+    ("\"", "\""),
+    ("'", "'"),
+    ("“", "”"),
+    ("‘", "’"),
+    ("„", "“"),
+    ("« ", " »"),
+    ("(", ")"),
+    ("[", "]"),
+    ("*", "*"),
+    ("_", "_"),
+    ("`", "`"),
+    ("¡", "!"),
+    ("🐇", "🥕"),
+  ] {
+    for space in [" ", "\t", "\u{a0}", "\u{2009}"] {
+      expect read("{open}back{space}2{close}") == :back(2)
+      for pause in [", ", ". ", "...", "…", "—", " — ", "–", "--"] {
+        parts = ["east", "3{space}north", "under", "left", "s2", "west{space}two", "pull"]
+        expect actions(parts.map(part => "{open}{part}{close}").join(pause))
+          == "east 1, north 3, under, west 1, south 2, west 2, pull"
+      }
+    }
+  }
+}
+
 test "a line that can't be followed is refused whole" {
   expect read("carrots") fails :no_action
   expect read("east 2, nrth 3") fails :stray_number
