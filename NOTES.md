@@ -29,6 +29,7 @@
 - A run's length is in digits, or a word from "one" to "twelve". Any other number in words is story,
   unless it may have been meant as a length. So "three leaps due east", "east twenty" and "east 3,
   then two more hops" are refused, and so is "she ate two carrots and ran east".
+- Quotes and other marks around a word don't count. A hyphen or a slash joins words into one.
 - Up, down, left and right are the map's directions, and count only with a number or on their own.
 - "Pull" is only story if a run follows it in the same clause, as in "she pulls the rope east".
 - Crossings are numbered in the order that they were made, and keep their numbers through a pull.

@@ -1,5 +1,6 @@
 // Reads a line that the learner typed. Words that mean nothing here are the story's own, and are
 // passed over.
+import unicode
 import ./meadow { Heading }
 import ./tangle { Level }
 
@@ -78,14 +79,22 @@ fn hops_named(word: Str) -> Hops? {
   try number_words.find_where(each => each == word) + 1
 }
 
-const clause_ends = ascii_set(",;.:!?")
+fn ends_clause(char: Char) -> Bool { char is ',' | ';' | '.' | ':' | '!' | '?' | '…' | '—' | '–' }
+
+// A hyphen, a minus or a slash is part of its word, so that "-3" isn't 3 and "w/" isn't west.
+fn is_wrapping(char: Char) -> Bool {
+  unicode.is_punctuation_or_symbol(char) and char is not '-' | '−' | '/'
+}
+
 const letters = ascii_set_where(c => c is 'a'..='z')
 
-// Splits "e3" into two words, and drops the quotes and brackets around a word.
+// Splits "e3" into two words, and drops the quotes and other marks around a word.
 fn words_of(clause: Str) -> List<Text> {
   var words = List<Text>()
-  for quoted in clause.words() {
-    word = quoted.trim_chars(ascii_set("\"'()"))
+  for quoted in unicode.words(clause) {
+    word = unicode.trim_where(quoted, is_wrapping)
+    if word.is_empty() { continue }
+
     end = word.skip(0, letters)
     if end < word.size and word[end].is_digit() and end > 0 {
       words.extend([word[..end], word[end..]])
@@ -162,7 +171,7 @@ fn counts_hops(written: [Text]) -> Bool {
 
 fn read_tale(line: Str) -> List<Action> {
   var clauses = List<Clause>()
-  for sentence in line.split_in(clause_ends) {
+  for sentence in unicode.split_where(line.replace("--", "—"), ends_clause) {
     for written in words_of(sentence).split_where(word => word is "and" | "then") {
       clauses.push(read_clause(written))
     }
@@ -181,7 +190,7 @@ fn read_tale(line: Str) -> List<Action> {
 
 pub fn read(typed: Str) -> Request {
   line = typed.lower_ascii()
-  match words_of(line.trim().trim_chars(clause_ends)) {
+  match words_of(line) {
     [] | ["look"] | ["map"] => :look
     ["back" | "undo"] => :back(none)
     ["back" | "undo", count] if hops_named(count) is some(hops) => :back(hops)

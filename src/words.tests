@@ -11,23 +11,24 @@ fn actions(line: Str) -> Text {
 }
 
 test actions {
-  "east 3 north under"                    => "east 3, north 1, under"
-  "E3 n2 O u"                             => "east 3, north 2, over, under"
-  "3 east 2 north"                        => "east 3, north 2"
-  "east, 3 north"                         => "east 1, north 3"
-  "east and then three hops to the north" => "east 1, north 3"
-  "up, left 2"                            => "north 1, west 2"
-  "up up right"                           => "north 1, north 1, east 1"
+  "east 3 north under"                         => "east 3, north 1, under"
+  "E3 n2 O u"                                  => "east 3, north 2, over, under"
+  "3 east 2 north"                             => "east 3, north 2"
+  "east, 3 north"                              => "east 1, north 3"
+  "east and then three hops to the north"      => "east 1, north 3"
+  "up, left 2"                                 => "north 1, west 2"
+  "up up right"                                => "north 1, north 1, east 1"
   "One day, Bramble's nose led her east for six hops." => "east 6"
   "She comes up out of her hole, runs south 2 and dives right under!" => "south 2, under"
-  "“Carrots!” she cries, and tugs"        => "pull"
-  "she pulls the rope east 3 and pulls"   => "east 3, pull"
-  "One morning she ran east"              => "east 1"
+  "“Carrots!” she cries, and tugs"             => "pull"
+  "she pulls the rope east 3 and pulls"        => "east 3, pull"
+  "Bramble’s U-turn took her east w/ the rope" => "east 1"
+  "One morning she ran east"                   => "east 1"
   "Two crows watch her run east 3 in three big hops" => "east 3"
-  "With two quick hops she's over"        => "over"
-  "One, two, three, pull!"                => "pull"
-  "She blinks twice, and runs north two"  => "north 2"
-  " Look. "                               => "not a tale"
+  "With two quick hops she's over"             => "over"
+  "One, two, three, pull!"                     => "pull"
+  "She blinks twice, and runs north two"       => "north 2"
+  " Look. "                                    => "not a tale"
 }
 
 test "curly quotes and dashes don't hide a word" {
@@ -68,7 +69,7 @@ test "a line that can't be followed is refused whole" {
   expect read("carrots") fails :no_action
   expect read("east 2, nrth 3") fails :stray_number
   expect read("east 2.5") fails :stray_number
-  for count in ["0", "zero", "-3", "3x", "99999999999999999999"] {
+  for count in ["0", "zero", "-3", "−3", "2½", "3x", "99999999999999999999"] {
     expect read("north, east {count}") fails :bad_number
   }
 }
