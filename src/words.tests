@@ -31,6 +31,11 @@ test actions {
   " Look. "                                    => "not a tale"
 }
 
+test "looking left and right isn't a run" {
+  expect actions("She looks left and right, then runs north 2") == "north 2"
+  expect actions("She jumps up and down, and dives under") == "under"
+}
+
 test "curly quotes and dashes don't hide a word" {
   expect actions("“Under!” she cries, and runs west 1") == "under, west 1"
   expect actions("She runs east—then north 2") == "east 1, north 2"
