@@ -36,6 +36,26 @@ test "looking left and right isn't a run" {
   expect actions("She jumps up and down, and dives under") == "under"
 }
 
+test "a list of up, down, left and right is all story or all hops" {
+  ways = [("up", "north"), ("down", "south"), ("left", "west"), ("right", "east")]
+  for link in [" and ", ", ", ", and ", " then ", ", then to the "] {
+    for (first, first_heading) in ways {
+      for (second, second_heading) in ways {
+        list = [first, second, first].join(link)
+        expect actions("east 3. She peers {list}, and runs north 2") == "east 3, north 2"
+
+        // A new sentence, a verb of its own or a number makes a direction of it again.
+        hops = "{first_heading} 1, {second_heading} 1, {first_heading} 1"
+        for start in ["", "She peers {second}. ", "She peers {second} and hops "] {
+          expect actions("{start}{list}") == hops
+        }
+
+        expect actions("She peers {first}{link}{second} 2") == "{second_heading} 2"
+      }
+    }
+  }
+}
+
 test "curly quotes and dashes don't hide a word" {
   expect actions("“Under!” she cries, and runs west 1") == "under, west 1"
   expect actions("She runs east—then north 2") == "east 1, north 2"
