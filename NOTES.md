@@ -31,6 +31,7 @@
   then two more hops" are refused, and so is "she ate two carrots and ran east".
 - Quotes and other marks around a word don't count. A hyphen or a slash joins words into one.
 - Up, down, left and right are the map's directions, and count only with a number or on their own.
+  One that only goes on with a phrase of story, as in "she looks left and right", is story too.
 - "Pull" is only story if a run follows it in the same clause, as in "she pulls the rope east".
 - Crossings are numbered in the order that they were made, and keep their numbers through a pull.
 - Only the overhand and the figure eight are named, and only as what a tangle looks like.

@@ -79,7 +79,9 @@ fn hops_named(word: Str) -> Hops? {
   try number_words.find_where(each => each == word) + 1
 }
 
-fn ends_clause(char: Char) -> Bool { char is ',' | ';' | '.' | ':' | '!' | '?' | '…' | '—' | '–' }
+fn ends_sentence(char: Char) -> Bool { char is ';' | '.' | ':' | '!' | '?' | '…' }
+
+fn ends_phrase(char: Char) -> Bool { char is ',' | '—' | '–' }
 
 // A hyphen, a minus or a slash is part of its word, so that "-3" isn't 3 and "w/" isn't west.
 fn is_wrapping(char: Char) -> Bool {
@@ -112,6 +114,8 @@ type Clause {
   has_bare_run: Bool = false,
   // The numbers in words that belong to no direction.
   spare_numbers: List<Text> = [],
+  // Its last word is up, down, left or right, and was passed over.
+  ends_in_story_heading: Bool = false,
 }
 
 // A number belongs to the heading before it, or failing that to the one after it.
@@ -129,6 +133,8 @@ fn read_clause(written: [Text]) -> Clause {
       } else if not is_ambiguous(word) or is_only_directions {
         clause.actions.push(:run(heading, 1))
         clause.has_bare_run = true
+      } else {
+        clause.ends_in_story_heading = at == words.size
       }
     } else if heading_named(next) is some(heading) and hops_named(word) is some(hops) {
       clause.actions.push(:run(heading, hops))
@@ -169,13 +175,23 @@ fn counts_hops(written: [Text]) -> Bool {
   false
 }
 
-fn read_tale(line: Str) -> List<Action> {
+fn read_sentence(sentence: Str) -> List<Clause> {
   var clauses = List<Clause>()
-  for sentence in unicode.split_where(line.replace("--", "—"), ends_clause) {
-    for written in words_of(sentence).split_where(word => word is "and" | "then") {
-      clauses.push(read_clause(written))
+  for phrase in unicode.split_where(sentence.replace("--", "—"), ends_phrase) {
+    for written in words_of(phrase).split_where(word => word is "and" | "then") {
+      // In "she looks left and right", the second word is as much story as the first.
+      is_story = clauses.last() is some(previous)
+        and previous.ends_in_story_heading
+        and written.all(word => is_ambiguous(word) or word is "to" | "the")
+      if not is_story { clauses.push(read_clause(written)) }
     }
   }
+
+  clauses
+}
+
+fn read_tale(line: Str) -> List<Action> {
+  clauses = unicode.split_where(line, ends_sentence).flat_map(read_sentence)
 
   // In "three leaps due east", one hop would be a wrong guess. In "one day she ran east", it isn't.
   if clauses.any(clause => clause.has_bare_run)
