@@ -37,6 +37,8 @@ These hold for every call that returns. That the program never panics is only te
   that lie straight across the way. A refused hop changes nothing. The reason given is only tested.
 - The rabbit only asks about a strand that it can cross. A run never crosses without an answer, an
   answer crosses that spot on the level chosen, and neither changes an earlier crossing.
+- A run makes the hops asked for, in the direction asked for, and only stops short where there's no
+  grass ahead. How far it goes on after an answer is only tested.
 - Going back removes the hops asked for, or all that there are, and as many more as it takes to end
   on grass, even during a question. What `back` does without a number is only tested.
 - A flip changes just the crossing with that number.

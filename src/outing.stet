@@ -45,15 +45,29 @@ spec fn is_return(meadow: Meadow, at: Int) -> Bool {
 
 // Hops until the run is over or a strand is in the way. Returns false if something blocked it.
 pub fn Outing.run(edit self, heading: Heading, hops: Hops, edit lines: List<Text>) -> Bool {
+  spec before = (old @meadow).rope.size
+
   proved require @asking_at() is none
   claim is_grown_from(@meadow, old @meadow)
 
   // It never crosses the rope without asking.
-  claim every at in (old @meadow).rope.size..@meadow.rope.size { not is_return(@meadow, at) }
+  claim every at in before..@meadow.rope.size { not is_return(@meadow, at) }
+
+  // It goes the way that it was sent, and as far, unless it runs out of grass.
+  claim every at in before..@meadow.rope.size {
+    @meadow.rope[at - 1].spot.next(heading) == @meadow.rope[at].spot
+  }
+
+  claim @meadow.rope.size - before == hops
+    or (@meadow.rope.size - before < hops and @meadow.ahead(heading) is not :grass)
 
   var done = 0
   while done < hops and @meadow.ahead(heading) is :grass {
-    invariant every at in (old @meadow).rope.size..@meadow.rope.size { not is_return(@meadow, at) }
+    invariant @meadow.rope.size == before + done and done <= hops
+    invariant every at in before..@meadow.rope.size { not is_return(@meadow, at) }
+    invariant every at in before..@meadow.rope.size {
+      @meadow.rope[at - 1].spot.next(heading) == @meadow.rope[at].spot
+    }
 
     @meadow.hop(heading, :under) catch _ { panic("there was grass ahead") }
     done += 1
