@@ -262,10 +262,6 @@ proof fn levels_block_nothing(a: Meadow, b: Meadow, heading: Heading) {
 
   prove every spot: Spot {
     if can_cross(a.rope, spot, heading) { can_cross(b.rope, spot, heading) }
-  } by {
-    prove every at in 0..a.rope.size {
-      if can_cross_at(a.rope, at, spot, heading) { can_cross_at(b.rope, at, spot, heading) }
-    }
   }
 
   prove every landing: Spot {

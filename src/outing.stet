@@ -64,10 +64,6 @@ pub fn Outing.run(edit self, heading: Heading, hops: Hops, edit lines: List<Text
   var done = 0
   while done < hops and @meadow.ahead(heading) is :grass {
     invariant @meadow.rope.size == before + done and done <= hops
-    invariant every at in before..@meadow.rope.size { not is_return(@meadow, at) }
-    invariant every at in before..@meadow.rope.size {
-      @meadow.rope[at - 1].spot.next(heading) == @meadow.rope[at].spot
-    }
 
     @meadow.hop(heading, :under) catch _ { panic("there was grass ahead") }
     done += 1
