@@ -5,6 +5,18 @@
   one sitting, and the program touches no file.
 - Should a pull try more than "simple loops and overlaps"? It tries just those two. So a tangle that
   needs a strand slid past a crossing stays stuck, and the rabbit says that it may yet come undone.
+- Should the rabbit refuse a line that it may be misreading? It goes by key words, not grammar, and
+  narrates what it did. Refusing would prevent these, but would turn away more harmless story:
+  - "Not" is ignored. "Not over, but under" crosses over, and "don't pull yet" pulls.
+  - Story that uses a key word counts. "She picks up two carrots" runs north 2, "she pulls up a
+    carrot" ends the adventure, and "she looks over her shoulder" is a choice.
+  - A word that it doesn't know, such as "eastward", is skipped. So are `back`, `new` and `again`
+    inside a tale.
+- Should a choice be allowed before its run, as in "she ducks under the rope, heading south 4"? That
+  works only at the start of a line. Later in one, the rabbit says that there's no rope, and stops.
+- Should a rabbit that's fenced in be allowed to pull? It has to be led out first. It could instead
+  pull with its end held up above the rope, which is the same as leaving over every strand.
+- Should `new` and `again` be undoable? They drop a rope that hasn't been pulled, without asking.
 
 ## What must always hold
 1. Wherever my rope meets itself, exactly one strand is over and one is under, the way I chose.

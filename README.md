@@ -78,4 +78,6 @@ but not that they're the same.
   such as "knot", "safe" or "trust".
 - That the rabbit does what was typed, pulls whenever it isn't fenced in, and only rests on its rope
   while it's asking.
-- Reading a tale, holding the rest of one during a question, and the map.
+- That each crossing gets the choice meant for it, whether that was in the tale or in an answer.
+- Reading a tale, holding the rest of one during a question, and the map. The rabbit goes by key
+  words and not by grammar, and NOTES.md lists what it can misread.
