@@ -1,6 +1,6 @@
 import random
 import ./fence { is_fenced_in }
-import ./helpers { spelled, vouches, wandered, warning }
+import ./helpers { doubts, spelled, vouches, wandered, warning }
 import ./jones { jones }
 import ./meadow { Heading, Spot }
 import ./tangle { Level }
@@ -30,6 +30,26 @@ test "the rabbit asks at a crossing, and then goes on with the tale" {
     The rabbit darts 2 hops south, into the ferns.
     The rabbit bounds 3 hops east, into the daisies.
     """
+}
+
+const question = "The rope lies across the way in the thistles. Over or under?"
+
+test "an answer that's denied isn't obeyed, and the question is asked again" {
+  var game = after(["e4 n2 w2 s4"])
+  expect game.reply("Not over, but under") == [doubts("over"), question]
+  expect game.reply("Instead of UNDER she goes over") == [doubts("under"), question]
+  expect game.reply("No, under")[..2] == [
+    "The rabbit wriggles UNDER the rope in the thistles. That's crossing 1.",
+    "The rabbit darts 2 hops south, into the ferns.",
+  ]
+}
+
+test "a pull or a direction that's denied isn't obeyed" {
+  var game = after(["e4 n2 w2 s4 under"])
+  expect game.reply("Don’t pull yet") == [doubts("pull")]
+  expect game.reply("She can't go east 2") == [doubts("east")]
+  expect game.reply("She didn't stop, and pulled the rope tight")
+    .has("With 1 crossing behind it, the rabbit dives down its hole, digs in its heels and PULLS.")
 }
 
 test "several questions can be answered at once" {

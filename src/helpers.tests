@@ -48,6 +48,10 @@ pub const warning = """
   "I only know how to pull out simple loops and overlaps, and cleverer paws might undo more. So this is not a proven knot, and it is not safe to trust with any weight."
   """
 
+pub fn doubts(word: Str) -> Text {
+  "The rabbit isn't sure that you mean \"{word}\". Say it more plainly."
+}
+
 const vouching_words = [
   "knot", "safe", "prove", "proof", "secure", "trust", "weight", "reliab", "guarantee", "will hold",
 ]
