@@ -1,3 +1,5 @@
+import ./helpers { doubts }
+
 // Spells a tale's actions, such as "east 3, over".
 fn actions(line: Str) -> Text {
   :tale(tale) = read(line) else return "not a tale"
@@ -145,6 +147,62 @@ test "a run has the length that it was given, however that's worded, or the line
       }
     }
   }
+}
+
+// The tale's actions, or the reason that it's refused.
+fn heard(line: Str) -> Text {
+  actions(line) catch puzzle { "{puzzle.message}" }
+}
+
+const choices_and_pulls: List<Text> = [
+  "over", "o", "under", "u", "underneath", "beneath", "pull", "pulls", "pulled", "tug", "tugs",
+  "tugged",
+]
+
+const clause_ends: List<Text> = [",", ".", ";", ":", "!", "?", "…", "—", "–", "--", " and", " then"]
+
+const denials: List<Text> = [
+  "not", "never", "cannot", "dont", "instead of", "rather than", "don't", "won’t", "SHOULDN’T",
+  "“Not”", "*isn't*",
+]
+
+test "a denial puts in doubt just the words that come after it in its clause" {
+  runs: List<(Text, Text)> = [
+    ("north", "north"),
+    ("South 2", "south"),
+    ("three hops to the west", "west"),
+    ("e3", "e"),
+    ("up 2", "up"),
+    ("2 left", "left"),
+  ]
+
+  for (order, word) in runs + choices_and_pulls.map(word => (word, word)) {
+    meant = actions("east 1, {order}")
+    for denial in denials {
+      for between in ["", "go", "for the moment going"] {
+        expect heard("east 1, she {denial} {between} {order} yet, under") == doubts(word)
+      }
+
+      expect heard("east 1, {order} {denial} slowly") == meant
+      for end in clause_ends { expect heard("east 1, {denial} now{end} {order}") == meant }
+    }
+
+    for other in ["no", "knot", "nothing", "cant", "instead", "rather", "of", "instead, of"] {
+      expect heard("east 1, {other} {order}") == meant
+    }
+  }
+}
+
+test "a denial is only story if the rabbit wouldn't have obeyed what follows it" {
+  expect heard("She can't look up, and runs east 2") == "east 2"
+  expect heard("She doesn't look left and right, and pulls") == "pull"
+  expect heard("She doesn't pull the rope east") == doubts("east")
+
+  // These would have been refused anyway.
+  expect read("not left") fails :no_action
+  expect read("not over, east 0") fails :bad_number
+  expect read("not over, nrth 3") fails :stray_number
+  expect read("not east, two big leaps") fails :unclear_number
 }
 
 test "a tale reads back as it was told" (runs: List<(Heading, Hops)>) {
