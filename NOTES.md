@@ -7,7 +7,6 @@
   needs a strand slid past a crossing stays stuck, and the rabbit says that it may yet come undone.
 - Should the rabbit refuse a line that it may be misreading? It goes by key words, not grammar, and
   narrates what it did. Refusing would prevent these, but would turn away more harmless story:
-  - "Not" is ignored. "Not over, but under" crosses over, and "don't pull yet" pulls.
   - Story that uses a key word counts. "She picks up two carrots" runs north 2, "she pulls up a
     carrot" ends the adventure, and "she looks over her shoulder" is a choice.
   - A word that it doesn't know, such as "eastward", is skipped. So are `back`, `new` and `again`
@@ -25,6 +24,8 @@
 4. A tangle that resists is never called a safe or proven knot.
 5. The rabbit never says that two tangles are alike when they aren't.
 6. A hop that can't be made leaves my rope as it was, and I can always take a hop back.
+7. A line that's refused whole changes nothing: not my rope, the question, the tale that it holds or
+   my adventures.
 
 ## Other rules
 - The meadow is 12 spots by 7. The tree stands against the west hedge, so the rope can't circle it.
@@ -38,6 +39,8 @@
 - During a question, a plain `back` takes back only the question, and any hops onto the rope.
   With a number, it counts the hops from where the rabbit stands.
 - Unknown words are passed over as story, but a line with a stray or bad number is refused whole.
+- A line is only refused for a word in doubt if nothing else is wrong with it. The refusal names the
+  first such word in small letters, and without its number, so "not E3" names "e".
 - A run's length is in digits, or a word from "one" to "twelve". Any other number in words is story,
   unless it may have been meant as a length. So "three leaps due east", "east twenty" and "east 3,
   then two more hops" are refused, and so is "she ate two carrots and ran east".

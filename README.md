@@ -27,6 +27,14 @@ Now type `again`, `flip 2` and `pull`, each on its own line, and it all slips aw
 what the rabbit understands, and `ideas` has more paths to try. Nothing here is advice on tying a
 knot that has to hold.
 
+## How a tale is read
+The rabbit goes by key words, and not by grammar. It refuses the whole line if a word that it would
+have obeyed is in doubt:
+- A direction, a choice or a pull comes later in its clause than "not", "never", "cannot", "dont",
+  "instead of", "rather than" or a word ending in "n't". So "don't pull yet" is refused.
+
+A clause ends at a comma, a dash, a colon, a semicolon, the end of a sentence, "and" or "then".
+
 ## What's proved
 These hold for every call that returns. That the program never panics is only tested.
 

@@ -57,7 +57,7 @@ pub fn Game.opening(self) -> List<Text> {
 
 pub fn Game.reply(edit self, line: Str) -> List<Text> {
   var lines = List<Text>()
-  @obey(line, edit lines) catch puzzle { lines.push(puzzle.message) }
+  @obey(line, edit lines) catch puzzle { lines.push(puzzle.message()) }
   if @outing.asking_at() is some(spot) and not @is_over {
     lines.push("The rope lies across the way in the {picture.patch_at(spot)}. Over or under?")
   }
@@ -65,7 +65,10 @@ pub fn Game.reply(edit self, line: Str) -> List<Text> {
   lines
 }
 
+// Fails if the line is refused whole.
 fn Game.obey(edit self, line: Str, edit lines: List<Text>) {
+  claim if fails { identical(self, old self) and lines == old lines }
+
   match words.read(line) {
     :tale(actions) => @tell(actions, edit lines)
     :back(count) => @go_back(count, edit lines)

@@ -20,12 +20,26 @@ pub type Request =
   | help
   | quit
 
-pub table Puzzle | message: Str {
-  no_action      | "The rabbit twitches an ear. Tell it which way to go, as in \"east 3\", or say \"help\"."
-  bad_number     | "The rabbit counts in whole hops, from 1 up to as many as it can imagine."
-  stray_number   | "That many hops, but which way? Put the number beside north, south, east or west."
-  unclear_number | "The rabbit isn't sure how far to go. Put a number in digits beside each direction, as in \"east 3\"."
-  no_crossing    | "Name one crossing by its number on the map, as in \"flip 2\"."
+// Why a line is refused whole.
+pub type Puzzle =
+  | no_action
+  | bad_number
+  | stray_number
+  | unclear_number
+  | no_crossing
+  | doubtful_word(Text)
+
+pub fn Puzzle.message(self) -> Text {
+  match self {
+    :no_action =>
+      "The rabbit twitches an ear. Tell it which way to go, as in \"east 3\", or say \"help\"."
+    :bad_number => "The rabbit counts in whole hops, from 1 up to as many as it can imagine."
+    :stray_number =>
+      "That many hops, but which way? Put the number beside north, south, east or west."
+    :unclear_number => "The rabbit isn't sure how far to go. Put a number in digits beside each direction, as in \"east 3\"."
+    :no_crossing => "Name one crossing by its number on the map, as in \"flip 2\"."
+    :doubtful_word(word) => "The rabbit isn't sure that you mean \"{word}\". Say it more plainly."
+  }
 }
 
 table heading_named(word: Str) -> Heading? {
@@ -108,8 +122,29 @@ fn words_of(clause: Str) -> List<Text> {
   words
 }
 
+// An action, and the position in its clause of the word that names it.
+data Order { action: Action, at: Size }
+
+fn is_denial(words: [Text], at: Size) -> Bool {
+  match words[at..] {
+    ["not" | "never" | "cannot" | "dont", ..] | ["instead", "of", ..] | ["rather", "than", ..] =>
+      true
+    else => words[at].ends_with("n't") or words[at].ends_with("n’t")
+  }
+}
+
+// The first word that the rabbit would obey, though the learner may not mean it as an order.
+fn first_in_doubt(words: [Text], orders: [Order]) -> Text? {
+  var denial = 0
+  while denial < words.size and not is_denial(words, denial) { denial += 1 }
+
+  doubtful = try orders.first_where(order => order.at > denial)
+  words[doubtful.at]
+}
+
 type Clause {
   actions: List<Action> = [],
+  doubtful_word: Text? = none,
   // It has a direction with no number, which is taken as one hop.
   has_bare_run: Bool = false,
   // The numbers in words that belong to no direction.
@@ -120,42 +155,46 @@ type Clause {
 
 // A number belongs to the heading before it, or failing that to the one after it.
 fn read_clause(written: [Text]) -> Clause {
-  words = written.filter(word => not is_padding(word))
+  places = List.filled_by(written.size, at => at).filter(at => not is_padding(written[at]))
+  words = places.map(at => written[at])
   is_only_directions = words.all(is_direction)
-  var clause = Clause {}, at = 0
+  var clause = Clause {}, orders = List<Order>(), at = 0
   while at < words.size {
-    (word, next) = (words[at], words.get(at + 1) else "")
+    (word, place, next) = (words[at], places[at], words.get(at + 1) else "")
     at += 1
     if heading_named(word) is some(heading) {
       if hops_named(next) is some(hops) {
-        clause.actions.push(:run(heading, hops))
+        orders.push(Order { action: :run(heading, hops), at: place })
         at += 1
       } else if not is_ambiguous(word) or is_only_directions {
-        clause.actions.push(:run(heading, 1))
+        orders.push(Order { action: :run(heading, 1), at: place })
         clause.has_bare_run = true
       } else {
         clause.ends_in_story_heading = at == words.size
       }
     } else if heading_named(next) is some(heading) and hops_named(word) is some(hops) {
-      clause.actions.push(:run(heading, hops))
+      orders.push(Order { action: :run(heading, hops), at: places[at] })
       at += 1
     } else if has_digit(word) {
       fail Puzzle.stray_number
     } else if spells_number(word) {
       clause.spare_numbers.push(word)
     } else if action_named(word) is some(action) {
-      clause.actions.push(action)
+      orders.push(Order { action, at: place })
     }
   }
 
-  if clause.actions.is_empty() and counts_hops(written) { fail Puzzle.stray_number }
+  if orders.is_empty() and counts_hops(written) { fail Puzzle.stray_number }
 
-  last_run = clause.actions.find_last_where(action => action is :run(_, _)) else return clause
-  if not clause.spare_numbers.all(word => number_words.has(word)) { fail Puzzle.unclear_number }
+  if orders.last_where(order => order.action is :run(_, _)) is some(last_run) {
+    if not clause.spare_numbers.all(word => number_words.has(word)) { fail Puzzle.unclear_number }
 
-  // In "she pulls the rope east", the rabbit is only dragging it along.
-  clause.actions =
-    clause.actions[..last_run].filter(action => action is not :pull) + clause.actions[last_run..]
+    // In "she pulls the rope east", the rabbit is only dragging it along.
+    orders.retain(order => order.action is not :pull or order.at > last_run.at)
+  }
+
+  clause.actions = orders.map(order => order.action)
+  clause.doubtful_word = first_in_doubt(written, orders)
   clause
 }
 
@@ -201,6 +240,12 @@ fn read_tale(line: Str) -> List<Action> {
 
   actions = clauses.flat_map(clause => copy clause.actions)
   if actions.is_empty() { fail Puzzle.no_action }
+
+  // This comes last, since a line with any other fault has no word that would have been obeyed.
+  for clause in clauses {
+    if clause.doubtful_word is some(word) { fail Puzzle.doubtful_word(word) }
+  }
+
   actions
 }
 

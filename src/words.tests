@@ -151,7 +151,7 @@ test "a run has the length that it was given, however that's worded, or the line
 
 // The tale's actions, or the reason that it's refused.
 fn heard(line: Str) -> Text {
-  actions(line) catch puzzle { "{puzzle.message}" }
+  actions(line) catch puzzle { puzzle.message() }
 }
 
 const choices_and_pulls: List<Text> = [
