@@ -52,6 +52,15 @@ test "a pull or a direction that's denied isn't obeyed" {
     .has("With 1 crossing behind it, the rabbit dives down its hole, digs in its heels and PULLS.")
 }
 
+test "a choice or a pull that's about something other than the rope isn't obeyed" {
+  var game = Game.new()
+  expect game.reply("e4 n2 w2 s4. She looks over her shoulder and goes under") == [doubts("over")]
+
+  _ = game.reply("She can't look up, and runs e4 n2 w2 s4, under her own trail")
+  expect game == after(["e4 n2 w2 s4 under"])
+  expect game.reply("She pulls up a carrot") == [doubts("pulls")]
+}
+
 test "several questions can be answered at once" {
   expect crossings(after(["e6 n2 w3 s4 e2 n3 e4", "over under over"])) == "u1 o2 u3 o1 u2 o3"
   expect crossings(after(["e4 n2 w2", "She ducks under the rope, heading south 4"])) == "o1 u1"
