@@ -205,6 +205,47 @@ test "a denial is only story if the rabbit wouldn't have obeyed what follows it"
   expect read("not east, two big leaps") fails :unclear_number
 }
 
+test "a choice or a pull that has an object is in doubt, unless its clause goes on to the rope" {
+  for word in choices_and_pulls {
+    meant = actions("east 1, {word}")
+    for link in ["", "up", "out"] {
+      for article in ["a", "an", "The", "her", "his", "its"] {
+        phrase = "{word} {link} {article}"
+        for thing in ["", "shoulder", "big carrot", "tightrope"] {
+          expect heard("east 1, she {phrase} {thing}") == doubts(word)
+        }
+
+        for rope in ["rope", "Strands", "own trail", "rope’s end", "log toward the “rope”"] {
+          expect heard("east 1, she {phrase} {rope}") == meant
+          expect heard("east 1, by the {rope} she {phrase} log") == doubts(word)
+        }
+
+        for end in clause_ends {
+          expect heard("east 1, she {phrase} log{end} the rope") == doubts(word)
+          expect heard("east 1, she {word}{end} {article} log creaks") == meant
+        }
+      }
+    }
+
+    for rest in ["it", "my log", "to the log", "up", "out", "up out the log", "down the log"] {
+      expect heard("east 1, she {word} {rest}") == meant
+    }
+  }
+}
+
+test "an object doesn't put a direction in doubt, or a pull that's only story" {
+  expect heard("she runs east the long way") == "east 1"
+  expect heard("she pulls a cart east 3") == "east 3"
+  expect heard("she runs east 3 pulling a cart") == "east 3"
+}
+
+test "a refusal names the first word in doubt, whatever the reason" {
+  expect heard("under the rope over a log not east") == doubts("over")
+  expect heard("not east over a log") == doubts("east")
+  expect heard("She tugs a weed. Not under") == doubts("tugs")
+  expect heard("Not under. She tugs a weed") == doubts("under")
+}
+
 test "a tale reads back as it was told" (runs: List<(Heading, Hops)>) {
   tale = runs.map(((heading, hops)) => "{heading.name} {hops}, ").join("") + "pull"
   expect actions(tale) == tale
