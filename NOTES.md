@@ -7,8 +7,7 @@
   needs a strand slid past a crossing stays stuck, and the rabbit says that it may yet come undone.
 - Should the rabbit refuse a line that it may be misreading? It goes by key words, not grammar, and
   narrates what it did. Refusing would prevent these, but would turn away more harmless story:
-  - Story that uses a key word counts. "She picks up two carrots" runs north 2, "she pulls up a
-    carrot" ends the adventure, and "she looks over her shoulder" is a choice.
+  - Story that uses a key word counts. "She picks up two carrots" runs north 2.
   - A word that it doesn't know, such as "eastward", is skipped. So are `back`, `new` and `again`
     inside a tale.
 - Should a choice be allowed before its run, as in "she ducks under the rope, heading south 4"? That

@@ -32,6 +32,9 @@ The rabbit goes by key words, and not by grammar. It refuses the whole line if a
 have obeyed is in doubt:
 - A direction, a choice or a pull comes later in its clause than "not", "never", "cannot", "dont",
   "instead of", "rather than" or a word ending in "n't". So "don't pull yet" is refused.
+- A choice or a pull is followed by "a", "an", "the", "her", "his" or "its", directly or after "up"
+  or "out", and no later word of its clause begins with "rope", "strand" or "trail". So "she pulls
+  up a carrot" is refused, and "she dives under her own trail" isn't.
 
 A clause ends at a comma, a dash, a colon, a semicolon, the end of a sentence, "and" or "then".
 

@@ -133,12 +133,32 @@ fn is_denial(words: [Text], at: Size) -> Bool {
   }
 }
 
+fn is_article(word: Str) -> Bool { word is "a" | "an" | "the" | "her" | "his" | "its" }
+
+// As in "over her shoulder" or "pulls up a carrot".
+fn has_object(words: [Text], at: Size) -> Bool {
+  match words[at + 1..] {
+    ["up" | "out", next, ..] | [next, ..] => is_article(next)
+    [] => false
+  }
+}
+
+fn names_rope(word: Text) -> Bool {
+  word.starts_with("rope") or word.starts_with("strand") or word.starts_with("trail")
+}
+
 // The first word that the rabbit would obey, though the learner may not mean it as an order.
 fn first_in_doubt(words: [Text], orders: [Order]) -> Text? {
   var denial = 0
   while denial < words.size and not is_denial(words, denial) { denial += 1 }
 
-  doubtful = try orders.first_where(order => order.at > denial)
+  last_rope = words.find_last_where(names_rope)
+  doubtful = try orders.first_where(order => {
+    is_about_rope = last_rope is some(at) and at > order.at
+    order.at > denial
+      or (order.action is not :run(_, _) and has_object(words, order.at) and not is_about_rope)
+  })
+
   words[doubtful.at]
 }
 
