@@ -61,6 +61,31 @@ test "a choice or a pull that's about something other than the rope isn't obeyed
   expect game.reply("She pulls up a carrot") == [doubts("pulls")]
 }
 
+const early_pull = "The rabbit can't pull until it knows how to cross."
+
+test "a pull is refused during a question, and isn't carried out later" {
+  var game = after(["east 4, north 2, west 2, south 4"])
+  expect game.reply("pull") == [early_pull, question]
+
+  _ = game.reply("over")
+  expect game.reply("adventures") == ["There are no adventures yet. Each one ends with a pull."]
+  expect game.reply("pull").any(line => line.starts_with("With 1 crossing behind it"))
+}
+
+test "a held tale still waits after a refusal" {
+  var game = after(["e4 n2 w2 s4 e3"])
+  expect game.reply("She tugs, and runs west 1") == [early_pull, question]
+  expect game.reply("never over") == [doubts("over"), question]
+
+  story = game.reply("under, pull")
+  expect story[..3] == [
+    "The rabbit wriggles UNDER the rope in the thistles. That's crossing 1.",
+    "The rabbit darts 2 hops south, into the ferns.",
+    "The rabbit bounds 3 hops east, into the daisies.",
+  ]
+  expect story.any(line => line.starts_with("With 1 crossing behind it"))
+}
+
 test "several questions can be answered at once" {
   expect crossings(after(["e6 n2 w3 s4 e2 n3 e4", "over under over"])) == "u1 o2 u3 o1 u2 o3"
   expect crossings(after(["e4 n2 w2", "She ducks under the rope, heading south 4"])) == "o1 u1"
