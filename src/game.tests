@@ -409,3 +409,31 @@ test "in any sitting, the rabbit does as it's told, and tells where it went" (se
     }
   }
 }
+
+// Each of these leaves the rabbit asking. The last has several strands side by side.
+const interrupted_tales: List<Text> = [
+  "e4 n2 w2 s4",
+  "e4 n2 w2 s4 e3",
+  "e6 n2 w3 s4 e2 n3 e4, pull, e2",
+  "e3 n w2 n e s4 e",
+]
+
+test "a pull never skips a crossing that the rabbit is asking about" (seed: u64) {
+  var rng = random.new(seed)
+  for tale in interrupted_tales {
+    var game = after([tale])
+    while game.outing.asking_at() is some(spot) {
+      // Only a new direction may drop the question, and here any comes after the pull.
+      answers = List.filled_by(rng.below(3), _ => Level.all[rng.below(2)].name)
+      rest = ["", "over", "under, pull", "west 1", "south 2, over"][rng.below(5)]
+      before = game
+      _ = game.reply("{answers.join(", ")}, pull, {rest}")
+      if answers.is_empty() {
+        expect game == before
+      } else {
+        meadow = game.adventures.get(before.adventures.size)?.meadow else game.outing.meadow
+        expect meadow.rope.get(before.outing.meadow.rope.size)?.spot == spot
+      }
+    }
+  }
+}
