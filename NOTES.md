@@ -25,6 +25,7 @@
 6. A hop that can't be made leaves my rope as it was, and I can always take a hop back.
 7. A line that's refused whole changes nothing: not my rope, the question, the tale that it holds or
    my adventures.
+8. A pull never skips a crossing that the rabbit is asking me about.
 
 ## Other rules
 - The meadow is 12 spots by 7. The tree stands against the west hedge, so the rope can't circle it.
@@ -33,8 +34,12 @@
 - A run that's blocked keeps the hops that it made, and drops the rest of its line.
 - A rabbit that's fenced in by its rope can't pull, since the outcome would depend on how its end
   got out.
-- A question holds the rest of the tale until it's answered. A new direction, `pull` or `back` drops
-  both. One line can answer several questions, and skips the crossings where the tale has chosen.
+- A question holds the rest of the tale until it's answered. A new direction, `back`, `new` or
+  `again` drops both. One line can answer several questions, and skips the crossings where the tale
+  has chosen.
+- During a question, a tale whose first action is a pull is refused whole. That pull isn't carried
+  out later.
+- A line that's refused whole shows no map, and any open question is asked again.
 - During a question, a plain `back` takes back only the question, and any hops onto the rope.
   With a number, it counts the hops from where the rabbit stands.
 - Unknown words are passed over as story, but a line with a stray or bad number is refused whole.

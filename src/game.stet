@@ -5,7 +5,7 @@ import ./meadow { Meadow }
 import ./outing { Outing, is_cut_back }
 import ./picture
 import ./report
-import ./words { Action }
+import ./words { Action, Puzzle }
 
 pub type Game {
   outing: Outing = Outing.new(Meadow.new()),
@@ -132,8 +132,13 @@ fn Game.drop_question(edit self, edit lines: List<Text>) {
 }
 
 // Answers at the start of a line let an interrupted tale go on, and are used as its questions come
-// up. Any other line means that the learner has changed plans.
+// up. A direction there means that the learner has changed plans, and a pull has come too soon.
 fn Game.tell(edit self, actions: [Action], edit lines: List<Text>) {
+  claim fails == ((old @outing).asking_at() is not none and actions is [:pull, ..])
+  claim if fails { identical(self, old self) and lines == old lines }
+
+  if @outing.asking_at() is not none and actions is [:pull, ..] { fail Puzzle.early_pull }
+
   first_move = actions.find_where(action => action is not :choose(_)) else actions.size
   if first_move == 0 { @drop_question(edit lines) }
 

@@ -28,6 +28,7 @@ pub type Puzzle =
   | unclear_number
   | no_crossing
   | doubtful_word(Text)
+  | early_pull
 
 pub fn Puzzle.message(self) -> Text {
   match self {
@@ -39,6 +40,7 @@ pub fn Puzzle.message(self) -> Text {
     :unclear_number => "The rabbit isn't sure how far to go. Put a number in digits beside each direction, as in \"east 3\"."
     :no_crossing => "Name one crossing by its number on the map, as in \"flip 2\"."
     :doubtful_word(word) => "The rabbit isn't sure that you mean \"{word}\". Say it more plainly."
+    :early_pull => "The rabbit can't pull until it knows how to cross."
   }
 }
 
