@@ -38,6 +38,12 @@ test "looking left and right isn't a run" {
   expect actions("She jumps up and down, and dives under") == "under"
 }
 
+test "northward is north" {
+  expect actions("east 4, then northward, then east 2") == "east 4, north 1, east 2"
+  expect actions("She ran eastward 4, then northwards, then two hops westward")
+    == "east 4, north 1, west 2"
+}
+
 test "a list of up, down, left and right is all story or all hops" {
   ways = [("up", "north"), ("down", "south"), ("left", "west"), ("right", "east")]
   for link in [" and ", ", ", ", and ", " then ", ", then to the "] {
