@@ -44,6 +44,18 @@ test "northward is north" {
     == "east 4, north 1, west 2"
 }
 
+test "a direction means the same with \"ward\" or \"wards\", wherever it stands" {
+  for heading in Heading.all {
+    for word in ["{heading.name}ward", "{heading.name}wards"] {
+      for line in ["_", "she runs _", "_ 3", "_3", "two hops _", "up _", "pull _", "_ twenty"] {
+        expect heard(line.replace("_", word)) == heard(line.replace("_", heading.name))
+      }
+
+      expect heard("not {word}") == doubts(word)
+    }
+  }
+}
+
 test "a list of up, down, left and right is all story or all hops" {
   ways = [("up", "north"), ("down", "south"), ("left", "west"), ("right", "east")]
   for link in [" and ", ", ", ", and ", " then ", ", then to the "] {
