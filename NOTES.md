@@ -8,7 +8,7 @@
 - Should the rabbit refuse a line that it may be misreading? It goes by key words, not grammar, and
   narrates what it did. Refusing would prevent these, but would turn away more harmless story:
   - Story that uses a key word counts. "She picks up two carrots" runs north 2.
-  - A word that it doesn't know, such as "eastward", is skipped. So are `back`, `new` and `again`
+  - A word that it doesn't know is skipped. So are `back`, `new` and `again`
     inside a tale.
 - Should a choice be allowed before its run, as in "she ducks under the rope, heading south 4"? That
   works only at the start of a line. Later in one, the rabbit says that there's no rope, and stops.
@@ -49,6 +49,7 @@
   unless it may have been meant as a length. So "three leaps due east", "east twenty" and "east 3,
   then two more hops" are refused, and so is "she ate two carrots and ran east".
 - Quotes and other marks around a word don't count. A hyphen or a slash joins words into one.
+- "Northward" and "northwards" mean north, and likewise for south, east and west.
 - Up, down, left and right are the map's directions, and count only with a number or on their own.
   One that only goes on with a phrase of story, as in "she looks left and right", is story too.
 - "Pull" is only story if a run follows it in the same clause, as in "she pulls the rope east".

@@ -45,11 +45,11 @@ pub fn Puzzle.message(self) -> Text {
 }
 
 table heading_named(word: Str) -> Heading? {
-  "north" or "n" or "up"   => :north
-  "south" or "s" or "down" => :south
-  "east" or "e" or "right" => :east
-  "west" or "w" or "left"  => :west
-  else                     => none
+  "north" or "northward" or "northwards" or "n" or "up" => :north
+  "south" or "southward" or "southwards" or "s" or "down" => :south
+  "east" or "eastward" or "eastwards" or "e" or "right" => :east
+  "west" or "westward" or "westwards" or "w" or "left" => :west
+  else => none
 }
 
 // These turn up in a story without meaning a heading, as in "right under the rope".
