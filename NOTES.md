@@ -26,6 +26,7 @@
 7. A line that's refused whole changes nothing: not my rope, the question, the tale that it holds or
    my adventures.
 8. A pull never skips a crossing that the rabbit is asking me about.
+9. A tale that I've dropped never comes back.
 
 ## Other rules
 - The meadow is 12 spots by 7. The tree stands against the west hedge, so the rope can't circle it.

@@ -113,6 +113,35 @@ test "a new direction, or a step back, drops the question and the rest of the ta
   expect crossings(game) == "" and game.outing.meadow.rabbit() == Spot { column: 2, row: 0 }
 }
 
+test "a tale that back has dropped doesn't come back" {
+  expect said(["e4 n2 w2 s4 e3", "back 2", "under, w2 s3"]) == """
+    The rabbit scampers 2 hops west, through the thistles.
+    The rabbit bounds 1 hop south, through the thistles.
+    The rabbit wriggles UNDER the rope in the thistles. That's crossing 1.
+    The rabbit darts 1 hop south, into the ferns.
+    """
+}
+
+test "a tale that new has dropped doesn't come back" {
+  expect said(["e4 n2 w2 s4 e3", "new", "under, e4 n2 w2 s4"]) == """
+    The rabbit scampers 4 hops east, into the clover.
+    The rabbit lollops 2 hops north, through the clover.
+    The rabbit skips 2 hops west, into the thistles.
+    The rabbit scampers 1 hop south, through the thistles.
+    The rabbit wriggles UNDER the rope in the thistles. That's crossing 1.
+    The rabbit darts 2 hops south, into the ferns.
+    """
+}
+
+test "however a tale is dropped, it's as if it had never been told" {
+  for rest in ["e3", "pull", "s1 e2 n4 over"] {
+    for drop in ["back", "back 1", "back 2", "new", "again", "again 1", "west 1", "south 2"] {
+      expect after(["e2 pull", "e4 n2 w2 s4, {rest}", drop])
+        == after(["e2 pull", "e4 n2 w2 s4", drop])
+    }
+  }
+}
+
 test "going back never leaves the rabbit on its rope" {
   expect said(["e2 n w s2 over", "back"]) == "The rabbit backs up 2 hops, gathering in the rope."
   expect said(["e2", "back 9223372036854775807"])
@@ -434,6 +463,29 @@ test "a pull never skips a crossing that the rabbit is asking about" (seed: u64)
         meadow = game.adventures.get(before.adventures.size)?.meadow else game.outing.meadow
         expect meadow.rope.get(before.outing.meadow.rope.size)?.spot == spot
       }
+    }
+  }
+}
+
+test "a line that's refused whole changes nothing, and any question is asked again" {
+  for tale in interrupted_tales + ["e4 n2 w2 s4 over"] {
+    before = after(["e2 pull", tale])
+    for refused in [
+      "carrots",
+      "under, east 0",
+      "under, nrth 3",
+      "under, east twenty",
+      "under, pull, not east",
+      "west 1, and she pulls up a carrot",
+      "flip",
+      "flip 9",
+      "again 9",
+    ] {
+      var game = copy before
+      story = game.reply(refused)
+      expect game == before
+      expect story.size == if before.outing.asking_at() is none { 1 } else { 2 }
+      expect story.size == 1 or story[1].ends_with("Over or under?")
     }
   }
 }
