@@ -14,6 +14,8 @@ pub type Game {
   adventures: List<Adventure> = [],
   pub readonly is_over: Bool = false,
 }
+  // A tale goes with its question, so one that was dropped can't come back at the next.
+  claim @held.is_empty() or @outing.asking_at() is not none
 
 pub fn Game.new() -> Game { Game {} }
 
@@ -179,6 +181,7 @@ fn Game.tell(edit self, actions: [Action], edit lines: List<Text>) {
 // Returns false if the action couldn't be finished.
 fn Game.act(edit self, action: Action, edit lines: List<Text>) -> Bool {
   proved require action is :choose(_) or @outing.asking_at() is none
+  proved require @held.is_empty()
 
   match action {
     :run(heading, hops) => @outing.run(heading, hops, edit lines)
@@ -189,6 +192,8 @@ fn Game.act(edit self, action: Action, edit lines: List<Text>) -> Bool {
 
 // Ends the adventure, and starts the next with a fresh rope.
 fn Game.pull(edit self, edit lines: List<Text>) -> Bool {
+  proved require @outing.asking_at() is none
+
   meadow = @outing.meadow
   if meadow.rope.size == 1 {
     lines.push("There's nothing to pull yet. Send the rabbit out into the meadow first.")
