@@ -1,6 +1,6 @@
 #!/bin/sh
-# Plays the built program at its largest: a rope woven through the whole meadow, a long sitting, a
-# very long line, and bytes that aren't text.
+# Plays the built program at its largest: a rope woven through the whole meadow, a long sitting,
+# very long lines, and bytes that aren't text.
 set -e
 
 # Five rows, and then nine columns across them, which make 45 crossings.
@@ -22,3 +22,8 @@ grep -q "^Adventure 301 took 121 hops, made 45 crossings" sitting.txt
 grep -q "2 hops east" odd.txt
 grep -q "but which way" odd.txt  # The escape code has a digit in it.
 grep -q "Nothing held" odd.txt
+
+# Each "over" has to be cleared by the rope at the far end of its clause before "under" is doubted.
+awk 'BEGIN { for (i = 0; i < 200000; i++) printf "over the "; print "rope not under" }' \
+  | "$PROGRAM" > doubt.txt
+grep -q 'sure that you mean "under"' doubt.txt
