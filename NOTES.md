@@ -1,21 +1,5 @@
 # Notes
 
-## Open questions about the spec
-- Should earlier adventures outlast the program? The spec doesn't mention saving, so they last for
-  one sitting, and the program touches no file.
-- Should a pull try more than "simple loops and overlaps"? It tries just those two. So a tangle that
-  needs a strand slid past a crossing stays stuck, and the rabbit says that it may yet come undone.
-- Should the rabbit refuse a line that it may be misreading? It goes by key words, not grammar, and
-  narrates what it did. Refusing would prevent these, but would turn away more harmless story:
-  - Story that uses a key word counts. "She picks up two carrots" runs north 2.
-  - A word that it doesn't know is skipped. So are `back`, `new` and `again`
-    inside a tale.
-- Should a choice be allowed before its run, as in "she ducks under the rope, heading south 4"? That
-  works only at the start of a line. Later in one, the rabbit says that there's no rope, and stops.
-- Should a rabbit that's fenced in be allowed to pull? It has to be led out first. It could instead
-  pull with its end held up above the rope, which is the same as leaving over every strand.
-- Should `new` and `again` be undoable? They drop a rope that hasn't been pulled, without asking.
-
 ## What must always hold
 1. Wherever my rope meets itself, exactly one strand is over and one is under, the way I chose.
 2. A pull does only what a real rope could do with both of its ends held.
@@ -38,12 +22,15 @@
 - A question holds the rest of the tale until it's answered. A new direction, `back`, `new` or
   `again` drops both. One line can answer several questions, and skips the crossings where the tale
   has chosen.
+- A choice may come before its run only at the start of a line. Later in one, the rabbit says that
+  there's no rope, and stops.
 - During a question, a tale whose first action is a pull is refused whole. That pull isn't carried
   out later.
 - A line that's refused whole shows no map, and any open question is asked again.
 - During a question, a plain `back` takes back only the question, and any hops onto the rope.
   With a number, it counts the hops from where the rabbit stands.
-- Unknown words are passed over as story, but a line with a stray or bad number is refused whole.
+- `new` and `again` act at once, and can't be undone.
+- A line with a stray or bad number is refused whole.
 - A line is only refused for a word in doubt if nothing else is wrong with it. The refusal names the
   first such word in small letters, and without its number, so "not E3" names "e".
 - A run's length is in digits, or a word from "one" to "twelve". Any other number in words is story,
@@ -55,6 +42,9 @@
   One that only goes on with a phrase of story, as in "she looks left and right", is story too.
 - "Pull" is only story if a run follows it in the same clause, as in "she pulls the rope east".
 - Crossings are numbered in the order that they were made, and keep their numbers through a pull.
+- A pull tries only loops and overlaps. A tangle that needs a strand slid past a crossing stays
+  stuck, and the rabbit says that it may yet come undone.
+- Adventures last for one sitting, and the program touches no file.
 - Only the overhand and the figure eight are named, and only as what a tangle looks like.
 - Tangles are compared by their patterns of crossings. Different patterns are never said to be
   different knots.

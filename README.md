@@ -29,7 +29,7 @@ knot that has to hold.
 
 ## How a tale is read
 The rabbit goes by key words, and not by grammar. It refuses the whole line if a word that it would
-have obeyed is in doubt:
+have obeyed is in doubt, which is in just these two cases:
 - A direction, a choice or a pull comes later in its clause than "not", "never", "cannot", "dont",
   "instead of", "rather than" or a word ending in "n't". So "don't pull yet" is refused.
 - A choice or a pull is followed by "a", "an", "the", "her", "his" or "its", directly or after "up"
@@ -37,6 +37,11 @@ have obeyed is in doubt:
   up a carrot" is refused, and "she dives under her own trail" isn't.
 
 A clause ends at a comma, a dash, a colon, a semicolon, the end of a sentence, "and" or "then".
+
+It can still misread a tale in other ways:
+- Other story that uses a key word counts, so "she picks up two carrots" runs north 2.
+- A word that it doesn't know is passed over.
+- `back`, `new` and `again` only work on a line of their own, and are passed over inside a tale.
 
 ## What's proved
 These hold for every call that returns. That the program never panics is only tested.
@@ -55,6 +60,15 @@ These hold for every call that returns. That the program never panics is only te
 - A flip changes just the crossing with that number.
 - The list of crossings has each meeting once, and nothing else. They're numbered from 1 in the
   order made, and each has the hand that its strands have on the ground.
+
+**Refusals and questions** (src/game.stet)
+- When a line is refused because the rabbit can't read it, doubts a word or can't pull yet for want
+  of an answer, nothing changes: not the rope, the question, the tale that it holds or the
+  adventures. Which lines it can't read, and which words it doubts, are only tested.
+- The rabbit never pulls while a question is open, and refuses a tale that begins with a pull then.
+  That a later pull in a tale waits for its answers is only tested.
+- No tale is held once there's no question. That `back`, `new`, `again` and a new direction end the
+  question, so that its tale never comes back, is only tested.
 
 **The pull** (src/tangle.stet, src/fence.stet, src/paint.stet)
 - The rabbit counts as fenced in just when rope closes off some ground around it, and the tree never
@@ -90,5 +104,5 @@ but not that they're the same.
 - That the rabbit does what was typed, pulls whenever it isn't fenced in, and only rests on its rope
   while it's asking.
 - That each crossing gets the choice meant for it, whether that was in the tale or in an answer.
-- Reading a tale, holding the rest of one during a question, and the map. The rabbit goes by key
-  words and not by grammar, and NOTES.md lists what it can misread.
+- That an `again` or a `flip` with a number that isn't there changes nothing at all.
+- Reading a tale, holding the rest of one during a question, and the map.
