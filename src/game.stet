@@ -148,6 +148,8 @@ fn Game.tell(edit self, actions: [Action], edit lines: List<Text>) {
   var answers = actions[..first_move].reversed()
   var plan = (replace(edit @held, []) + actions[first_move..]).reversed()
   loop {
+    invariant every answer in answers { answer is :choose(_) }
+
     is_asking = @outing.asking_at() is not none
     has_choice = plan.last() is some(:choose(_))
     if is_asking and answers.is_empty() and not has_choice {
