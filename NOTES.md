@@ -11,6 +11,10 @@
    my adventures.
 8. A pull never skips a crossing that the rabbit is asking me about.
 9. A tale that I've dropped never comes back.
+10. A wiggle does only what a real rope could do with both ends held, and every slide and slip is
+    told.
+11. A wiggle never changes the rope that I'm laying, its question, the tale that it holds, or the
+    rope that `again` lays.
 
 ## Other rules
 - The meadow is 12 spots by 7. The tree stands against the west hedge, so the rope can't circle it.
@@ -43,7 +47,22 @@
 - "Pull" is only story if a run follows it in the same clause, as in "she pulls the rope east".
 - Crossings are numbered in the order that they were made, and keep their numbers through a pull.
 - A pull tries only loops and overlaps. A tangle that needs a strand slid past a crossing stays
-  stuck, and the rabbit says that it may yet come undone.
+  stuck until it's wiggled, and the rabbit says that it may yet come undone.
+- A slide needs a bare triangle: three crossings, each pair joined with no crossing between, and no
+  rope inside. The side that's on top at both its corners crosses the third, and the two crossings
+  on each side swap places. Each keeps its number, twist, top strand and patch.
+- A wiggle makes the shortest series of slides after which something can slip, pulls, and looks
+  again. It makes no other slide. In a tie, each slide's three numbers are listed smallest first,
+  and the series whose list is lower at the first difference wins.
+- A wiggle is no new adventure, and always starts from what the pull left. It shows no map, and any
+  open question is asked again. Its slips' endings take turns as in one pull, and slides take none.
+- Only a pull that leaves crossings suggests `wiggle`. An adventure's line in `adventures` only
+  mentions its wiggle if that freed a crossing.
+- A pull is compared with what the earlier pulls and their wiggles left. The most alike wins, then
+  the lowest number, then the pull before the wiggle. What it says of paths, choices and numbers of
+  crossings goes by pulls alone.
+- A wiggle is compared in the same way with every other adventure, earlier or later, but never with
+  its own. If none is alike, it says nothing of them.
 - Adventures last for one sitting, and the program touches no file.
 - Only the overhand and the figure eight are named, and only as what a tangle looks like.
 - Tangles are compared by their patterns of crossings. Different patterns are never said to be
