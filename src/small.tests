@@ -1,10 +1,10 @@
 // Every small tangle that a rope can make, found without the meadow.
 import ./tangle { Crossing, Hand, Tangle }
 
-// Whether the tangle can be drawn on flat ground with its two ends joined, and no further crossing.
-// By Euler's formula, such a drawing has two more regions than crossings. Piece k of the joined
-// rope has the ends 2k and 2k + 1, and `beside` gives the next end counterclockwise at a crossing.
-pub fn lies_flat(tangle: Tangle) -> Bool {
+// The pieces of rope around each region of the ground, once the tangle's two ends are joined. Piece
+// k leads up to pass k, so piece 0 is the join. It has the ends 2k and 2k + 1, and `beside` gives
+// the next end counterclockwise at a crossing.
+pub fn regions(tangle: Tangle) -> List<List<Int>> {
   cuts = tangle.crossings.flat_map(crossing => [crossing.over_at, crossing.under_at]).sorted()
   ends = 2 * cuts.size
   var beside = List.filled(ends, 0)
@@ -19,17 +19,25 @@ pub fn lies_flat(tangle: Tangle) -> Bool {
     for at, end in ring { beside[end % ends] = ring[(at + 1) % 4] % ends }
   }
 
-  var regions = 0, walked = Set<Int>()
+  var found = List<List<Int>>(), walked = Set<Int>()
   for start in 0..ends {
-    if not walked.has(start) { regions += 1 }
-    var end = start
+    var end = start, pieces = List<Int>()
     while not walked.has(end) {
       walked.add(end)
+      pieces.push(end / 2)
       end = beside[end ^ 1]
     }
+
+    if not pieces.is_empty() { found.push(pieces) }
   }
 
-  ends == 0 or regions == tangle.crossings.size + 2
+  found
+}
+
+// Whether the tangle can be drawn on flat ground with its two ends joined, and no further crossing.
+// By Euler's formula, such a drawing has two more regions than crossings.
+pub fn lies_flat(tangle: Tangle) -> Bool {
+  tangle.crossings.is_empty() or regions(tangle).size == tangle.crossings.size + 2
 }
 
 // Every way to pair up these points of a rope as crossings, with the first of each pair on top.

@@ -125,7 +125,7 @@ pub spec fn is_stuck(crossings: [Crossing]) -> Bool {
   }
 }
 
-fn Tangle.are_neighbors(self, a: Size, b: Size) -> Bool {
+pub fn Tangle.are_neighbors(self, a: Size, b: Size) -> Bool {
   claim result == is_bare(@crossings, a, b)
 
   (from, to) = (min(a, b), max(a, b))
