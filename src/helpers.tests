@@ -35,6 +35,18 @@ pub fn wandered(seed: u64) -> Meadow {
   meadow
 }
 
+// Five rows, and then nine columns across them, with a random choice at each of the 45 crossings.
+pub fn woven(seed: u64) -> Meadow {
+  rows = "nn eeeeeeeeeee" + " s wwwwwwwwww s eeeeeeeeee".repeat(2)
+  columns = "s w nnnnnn" + " w ssssss w nnnnnn".repeat(4)
+  var rng = random.new(seed), meadow = laid(rows + columns)
+  for crossing in meadow.tangle().crossings {
+    if rng.below(2) == 0 { meadow.flip(meadow.rope[crossing.over_at].spot) }
+  }
+
+  meadow
+}
+
 // Spells a tangle as its passes, such as "o1 u1".
 pub fn spelled(tangle: Tangle) -> Text {
   tangle.passes().map(pass => "{pass.level.name[..1]}{pass.crossing.number}").join(" ")
@@ -42,6 +54,9 @@ pub fn spelled(tangle: Tangle) -> Text {
 
 pub const overhand = "eeeeee nn www ssss ee nNn eeee"  // It's right-handed.
 pub const figure_eight = "eeeeeeee nn www ssss ww nNn eee Sss"
+
+// A pull leaves all four of its crossings, though it's no tangle at all.
+pub const slack = "eeeeee sss wwww nnnnn eeeeeeee ssss wwwWw nnnNn"
 
 // The tests keep their own copy of the warning, so that they notice if the rabbit's changes.
 pub const warning = """

@@ -1,11 +1,11 @@
 import ./fence { is_fenced_in }
-import ./helpers { laid, overhand, spelled, wandered }
+import ./helpers { laid, overhand, slack, spelled, wandered }
 import ./jones { jones }
 import ./small { every_tangle, lies_flat }
 import ./triangles { true_slides }
 
 test "a slide swaps the two crossings on each side of its triangle" {
-  tangle = laid("eeeeee sss wwww nnnnn eeeeeeee ssss wwwWw nnnNn").tangle()
+  tangle = laid(slack).tangle()
   expect spelled(tangle) == "u1 u3 o2 o1 o4 u2 o3 u4"
 
   slide = slides_in(tangle)[0]

@@ -132,7 +132,7 @@ pub fn Tangle.are_neighbors(self, a: Size, b: Size) -> Bool {
   not @crossings.any(other => from < other.over_at < to or from < other.under_at < to)
 }
 
-fn Tangle.next_slip(self) -> Slip? {
+pub fn Tangle.next_slip(self) -> Slip? {
   claim if result is some(slip) { can_slip(@crossings, slip) } else { is_stuck(@crossings) }
 
   for first in @crossings {
