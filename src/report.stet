@@ -1,14 +1,20 @@
-// The story of a pull.
+// The story of a pull or a wiggle.
 import ./fence { has_both_ends_outside }
 import ./meadow { Meadow }
 import ./picture { patch_at }
 import ./shape { Clump, Lookalike, Shape }
+import ./slide { Slide }
 import ./tangle { Crossing, Pull, Slip, Tangle }
+import ./wiggle { Wiggle }
 
 const straight = "\"Nothing held! My rope runs straight from the tree to the hole.\""
 
 const caution = """
   "I only know how to pull out simple loops and overlaps, and cleverer paws might undo more. So this is not a proven knot, and it is not safe to trust with any weight."
+  """
+
+const wiggle_caution = """
+  "I've wiggled all I can, and cleverer paws might undo more. So this is not a proven knot, and it is not safe to trust with any weight."
   """
 
 const loop_endings: List<Text> = [
@@ -30,14 +36,21 @@ fn narrate(meadow: Meadow, slip: Slip, turn: Size) -> Text {
   }
 }
 
+// A slide moves a crossing along the rope, but it's still said to be where it was made.
 fn place(meadow: Meadow, crossing: Crossing) -> Text {
-  patch_at(meadow.rope[crossing.over_at].spot)
+  as_made = meadow.tangle().crossings[crossing.number - 1]
+  patch_at(meadow.rope[as_made.over_at].spot)
 }
 
-fn slip_lines(meadow: Meadow, slips: [Slip]) -> List<Text> {
+fn slip_lines(meadow: Meadow, slips: [Slip], first_turn: Size = 0) -> List<Text> {
   claim result.size == slips.size
 
-  List.filled_by(slips.size, turn => narrate(meadow, slips[turn], turn))
+  List.filled_by(slips.size, at => narrate(meadow, slips[at], first_turn + at))
+}
+
+fn narrate_slide(slide: Slide) -> Text {
+  (a, b) = (slide.top_middle.number, slide.top_bottom.number)
+  "The strand on top at crossings {min(a, b)} and {max(a, b)} slides across crossing {slide.middle_bottom.number}."
 }
 
 // Such as "under 1, over 2, over 1, under 2".
@@ -93,6 +106,22 @@ fn describe(remains: Tangle) -> List<Text> {
   lines
 }
 
+fn outcome(remains: Tangle, slips: Size, warning: Str) -> List<Text> {
+  if remains.crossings.is_empty() { return ["", straight] }
+
+  var lines: List<Text> = [
+    if slips == 0 {
+      "The rope creaks, but nothing slips."
+    } else {
+      "The rope creaks, and nothing more slips."
+    },
+    "",
+  ]
+  lines.append(describe(remains))
+  lines.extend(["", warning])
+  lines
+}
+
 pub fn tell(meadow: Meadow, pull: Pull) -> List<Text> {
   proved require has_both_ends_outside(meadow), pull == meadow.tangle().pull()
   claim result.last() == if pull.remains.crossings.is_empty() { straight } else { caution }
@@ -108,20 +137,20 @@ pub fn tell(meadow: Meadow, pull: Pull) -> List<Text> {
     "With {made.with_noun("crossing", "crossings")} behind it, the rabbit dives down its hole, digs in its heels and PULLS.",
   ]
   lines.append(slip_lines(meadow, pull.slips))
-  if pull.remains.crossings.is_empty() {
-    lines.extend(["", straight])
-    return lines
+  lines.append(outcome(pull.remains, pull.slips.size, caution))
+  lines
+}
+
+// `meadow` is the rope as it lay in the adventure with this number.
+pub fn tell_wiggle(number: Int, meadow: Meadow, wiggle: Wiggle) -> List<Text> {
+  var lines: List<Text> = ["The rabbit picks up what adventure {number} left, and WIGGLES it."]
+  var slips: Size = 0
+  for round in wiggle.rounds {
+    lines.append(round.slides.map(narrate_slide))
+    lines.append(slip_lines(meadow, round.slips, slips))
+    slips += round.slips.size
   }
 
-  lines.push(
-    if pull.slips.is_empty() {
-      "The rope creaks, but nothing slips."
-    } else {
-      "The rope creaks, and nothing more slips."
-    }
-  )
-  lines.push("")
-  lines.append(describe(pull.remains))
-  lines.extend(["", caution])
+  lines.append(outcome(wiggle.remains, slips, wiggle_caution))
   lines
 }

@@ -1,7 +1,8 @@
 import ./fence { is_fenced_in }
-import ./helpers { vouches, wandered }
+import ./helpers { vouches, wandered, wiggle_warning, woven }
 import ./jones { jones, value_of }
 import ./small { every_tangle, in_a_row, stuck_tangles }
+import ./triangles { true_slides }
 
 test "every crossing is either narrated as slipping away or listed as left" (seed: u64) {
   meadow = wandered(seed)
@@ -155,4 +156,58 @@ test "the report of a pull is true of the rope, line by line" {
   }
 
   expect stuck >= 100
+}
+
+// Makes the slide or the slip that the line tells of, which has to be one that the rope can make.
+// `turn` counts the slips so far.
+fn act_out(line: Str, meadow: Meadow, edit tangle: Tangle, edit turn: Size) {
+  for slide in true_slides(tangle) {
+    third = slide.corners.filter(corner => not slide.top.has(corner))[0]
+    top = "crossings {slide.top[0]} and {slide.top[1]}"
+    if line == "The strand on top at {top} slides across crossing {third}." {
+      tangle = slide.leaves
+      return
+    }
+  }
+
+  slip = tangle.next_slip() else panic("nothing can slip")
+  expect line == match slip {
+    :curl(only) => {
+      made = meadow.tangle().crossings.filter(crossing => crossing.number == only.number)[0]
+      patch = patch_at(meadow.rope[made.under_at].spot)
+      "The loop at crossing {only.number}, in the {patch}, {loop_endings[turn % 3]}."
+    }
+    :overlap(a, b) => "At crossings {a.number} and {b.number}, one strand only lies on top of the other. {overlap_endings[turn % 3]}."
+  }
+
+  tangle = Tangle.new(tangle.crossings.filter(crossing => not slip.frees(crossing)))
+  turn += 1
+}
+
+test "a listener who acts out the story of a wiggle is left with the tangle that it describes" {
+  var endings = Set<Text>()
+  for seed in 0..1000 {
+    meadow = if seed % 10 == 0 { woven(u64(seed)) } else { wandered(u64(seed)) }
+    var tangle = meadow.tangle().pull().remains, turn: Size = 0
+    if is_fenced_in(meadow) or tangle.crossings.is_empty() { continue }  // These aren't wiggled.
+
+    lines = tell_wiggle(7, meadow, Wiggle.of(tangle))
+    expect not lines.any(line => vouches(line))
+    expect lines[0] == "The rabbit picks up what adventure 7 left, and WIGGLES it."
+
+    end = lines.find_where(line => line.is_empty() or line.starts_with("The rope creaks"))
+      else panic("the story has no outcome")
+    for line in lines[1..end] { act_out(line, meadow, edit tangle, edit turn) }
+
+    endings.add(lines[end])
+    if tangle.crossings.is_empty() {
+      expect lines[end..] == ["", straight]
+    } else {
+      slips = if turn == 0 { "but nothing slips" } else { "and nothing more slips" }
+      expect lines[end..end + 2] == ["The rope creaks, {slips}.", ""]
+      expect lines[end + 2..] == true_description(tangle) + ["", wiggle_warning]
+    }
+  }
+
+  expect endings.size == 3
 }
