@@ -5,6 +5,7 @@ import ./meadow { Meadow }
 import ./outing { Outing, is_cut_back }
 import ./picture
 import ./report
+import ./wiggle { Wiggle }
 import ./words { Action, Puzzle }
 
 pub type Game {
@@ -36,6 +37,7 @@ const help = """
     back, back 3         take back some hops
     flip 2               swap over and under at crossing 2
     again, again 3       lay out the last adventure's rope, or the third's
+    wiggle, wiggle 3     wiggle what the last pull left, or the third
     new                  start over with a fresh rope
     look                 show the meadow
     adventures           list the adventures so far
@@ -76,6 +78,7 @@ fn Game.obey(edit self, line: Str, edit lines: List<Text>) {
     :back(count) => @go_back(count, edit lines)
     :flip(number) => if @outing.flip(number, edit lines) { @show(edit lines) }
     :again(number) => @lay_again(number else @adventures.size, edit lines)
+    :wiggle(number) => @wiggle(number else @adventures.size, edit lines)
     :start_over =>
       @start(Meadow.new(), "The rabbit is back at the tree with a fresh rope.", edit lines)
     :look => @show(edit lines)
@@ -101,14 +104,30 @@ fn Game.start(edit self, take meadow: Meadow, news: Str, edit lines: List<Text>)
   @show(edit lines)
 }
 
+// The position of the adventure with this number. If there's none, the rabbit says so.
+fn Game.recall(self, number: Int, edit lines: List<Text>) -> Size? {
+  if 1 <= number <= @adventures.size { return number - 1 }
+
+  lines.push("The rabbit remembers no such adventure. Say \"adventures\" for the list.")
+  none
+}
+
 fn Game.lay_again(edit self, number: Int, edit lines: List<Text>) {
-  if not (1 <= number <= @adventures.size) {
-    lines.push("The rabbit remembers no such adventure. Say \"adventures\" for the list.")
+  at = @recall(number, edit lines) else return
+  news = "The rabbit lays its rope just as it lay in adventure {number}."
+  @start(@adventures[at].meadow, news, edit lines)
+}
+
+fn Game.wiggle(self, number: Int, edit lines: List<Text>) {
+  at = @recall(number, edit lines) else return
+  meadow = @adventures[at].meadow
+  left = meadow.tangle().pull().remains
+  if left.crossings.is_empty() {
+    lines.push("Adventure {number} pulled straight, so there's nothing to wiggle.")
     return
   }
 
-  news = "The rabbit lays its rope just as it lay in adventure {number}."
-  @start(@adventures[number - 1].meadow, news, edit lines)
+  lines.append(report.tell_wiggle(number, meadow, Wiggle.of(left)))
 }
 
 // While the rabbit is asking, a plain "back" only takes back the question.
@@ -216,7 +235,8 @@ fn Game.pull(edit self, edit lines: List<Text>) -> Bool {
   lines.append(report.tell(meadow, pull))
   lines.extend(["", journal.compare(@adventures, adventure)])
   @adventures.push(adventure)
-  lines.extend(["", "Back at the tree, a fresh rope waits. Tell a new tale, or say \"again\"."])
+  offer = if pull.remains.crossings.is_empty() { "\"again\"" } else { "\"again\" or \"wiggle\"" }
+  lines.extend(["", "Back at the tree, a fresh rope waits. Tell a new tale, or say {offer}."])
   @outing = Outing.new(Meadow.new())
   true
 }

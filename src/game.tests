@@ -1,6 +1,6 @@
 import random
 import ./fence { is_fenced_in }
-import ./helpers { doubts, spelled, vouches, wandered, warning }
+import ./helpers { doubts, spelled, vouches, wandered, warning, wiggle_warning }
 import ./jones { jones }
 import ./meadow { Heading, Spot }
 import ./tangle { Level }
@@ -234,6 +234,7 @@ test "a crossing or an adventure that isn't there is refused" {
   expect said(["flip"]).starts_with("Name one crossing")
   for request in ["again 0", "again 2", "again -9223372036854775808"] {
     expect said(["e pull", request]).starts_with("The rabbit remembers no such adventure.")
+    expect said(["e pull", request.replace("again", "wiggle")]) == said(["e pull", request])
   }
 }
 
@@ -480,6 +481,7 @@ test "a line that's refused whole changes nothing, and any question is asked aga
       "flip",
       "flip 9",
       "again 9",
+      "wiggle 9",
     ] {
       var game = copy before
       story = game.reply(refused)
@@ -488,4 +490,103 @@ test "a line that's refused whole changes nothing, and any question is asked aga
       expect story.size == 1 or story[1].ends_with("Over or under?")
     }
   }
+}
+
+// The whole reply to the last line, with its blank lines and any map.
+fn replied(lines: [Str]) -> Text {
+  var game = after(lines[..lines.size - 1])
+  game.reply(lines[lines.size - 1]).join("\n")
+}
+
+const slack_tale = "e6 s3 w4 n5 o e8 s4 w4 u n5 o u, pull"
+
+const slack_wiggle = """
+  The rabbit picks up what adventure 1 left, and WIGGLES it.
+  The strand on top at crossings 1 and 2 slides across crossing 3.
+  The loop at crossing 1, in the thistles, shrinks to the size of a pea, flips over and is gone.
+  At crossings 2 and 4, one strand only lies on top of the other. The two slide apart.
+  The loop at crossing 3, in the clover, closes like a sleepy eye and pops out.
+
+  "Nothing held! My rope runs straight from the tree to the hole."
+  """
+
+test "a wiggle frees what a pull couldn't, and tells the same story each time" {
+  expect said([slack_tale]).ends_with("Tell a new tale, or say \"again\" or \"wiggle\".")
+  expect replied([slack_tale, "wiggle"]) == slack_wiggle
+  expect replied([slack_tale, "wiggle", "wiggle 1"]) == slack_wiggle
+  expect said(["help"]).contains("wiggle, wiggle 3")
+}
+
+test "a rope that pulled straight has nothing to wiggle" {
+  expect replied([slack_tale, "e4 n2 w2 s4 u, pull", "wiggle"])
+    == "Adventure 2 pulled straight, so there's nothing to wiggle."
+}
+
+test "an open question is asked again after a wiggle, and its tale goes on" {
+  no_such = "The rabbit remembers no such adventure. Say \"adventures\" for the list."
+  expect replied(["wiggle"]) == no_such
+  expect replied([slack_tale, "e4 n2 w2 s4 e3", "wiggle 2"]) == "{no_such}\n{question}"
+  expect replied([slack_tale, "e4 n2 w2 s4 e3", "wiggle"]) == "{slack_wiggle}\n{question}"
+  expect replied([slack_tale, "e4 n2 w2 s4 e3", "wiggle", "She wiggles under"])
+    == replied(["e4 n2 w2 s4 e3", "under"])
+}
+
+test "a wiggle changes no rope, question or held tale" {
+  for tale in interrupted_tales + ["look", "e4 n2 w2 s4 over"] {
+    before = after([slack_tale, tale])
+    var game = copy before
+    _ = game.reply("wiggle")
+    expect game.outing == before.outing and game.held == before.held
+    expect game.adventures.map(each => each.meadow) == before.adventures.map(each => each.meadow)
+  }
+
+  expect replied([slack_tale, "wiggle", "again"]) == replied([slack_tale, "again"])
+}
+
+test "a wiggle takes up to three slides at a time, and looks again after each pull" {
+  expect replied(["e7 s2 w4 n2 u e3 s3 o u w1 n4 o u u, pull", "wiggle"]) == """
+    The rabbit picks up what adventure 1 left, and WIGGLES it.
+    The strand on top at crossings 1 and 5 slides across crossing 4.
+    The strand on top at crossings 1 and 5 slides across crossing 3.
+    The strand on top at crossings 1 and 5 slides across crossing 2.
+    The loop at crossing 1, in the thistles, shrinks to the size of a pea, flips over and is gone.
+    The rope creaks, and nothing more slips.
+
+    "5 crossings are left. From the tree, my rope goes over 5, under 2, over 3, under 4, over 6, under 5, over 2, under 3, over 4, under 6."
+    "The tangle weaves over and under by turns. Every crossing twists to the right. I don't know a name for it."
+
+    {wiggle_warning}
+    """
+
+  expect replied(["e8 n3 w8 s2 e8 o s2 w6 n1 u u w1 s4 o o, pull", "Wiggle"]) == """
+    The rabbit picks up what adventure 1 left, and WIGGLES it.
+    The strand on top at crossings 1 and 3 slides across crossing 2.
+    The loop at crossing 3, in the thistles, shrinks to the size of a pea, flips over and is gone.
+    The strand on top at crossings 4 and 5 slides across crossing 1.
+    The strand on top at crossings 1 and 2 slides across crossing 5.
+    The loop at crossing 1, in the buttercups, gives one twirl and disappears.
+    The rope creaks, and nothing more slips.
+
+    "3 crossings are left. From the tree, my rope goes under 5, over 2, under 4, over 5, under 2, over 4."
+    "The tangle weaves over and under by turns. Every crossing twists to the right. It looks like what sailors call a right-handed overhand."
+
+    {wiggle_warning}
+    """
+}
+
+test "a wiggle that frees nothing tells no slide, and describes what the pull left" {
+  tale = each(
+    "e7 s3 w2 n4 o e6 s3 w5 o n2 u o w2 s2 o, pull",
+    "n3 e6 s6 w4 n4 e6 u s1 w6 o u s2 e8 o u n1 w5 o n2 u o, pull",
+  )
+
+  expect replied([tale, "wiggle"]).lines() == [
+    "The rabbit picks up what adventure 1 left, and WIGGLES it.",
+    "The rope creaks, but nothing slips.",
+    "",
+    said([tale]).lines().filter(line => line.contains("crossings are left"))[0],
+    said([tale]).lines().filter(line => line.starts_with("\"The tangle"))[0],
+    "",
+    wiggle_warning,
+  ]
 }

@@ -13,6 +13,7 @@ pub type Request =
   | back(Hops?)
   | flip(Int)
   | again(Int?)
+  | wiggle(Int?)
   | start_over
   | look
   | adventures
@@ -281,6 +282,8 @@ pub fn read(typed: Str) -> Request {
     ["flip", ..] => fail Puzzle.no_crossing
     ["again"] => :again(none)
     ["again", word] if word.to_int() is some(number) => :again(number)
+    ["wiggle"] => :wiggle(none)
+    ["wiggle", word] if word.to_int() is some(number) => :wiggle(number)
     ["new"] => :start_over
     ["adventures"] => :adventures
     ["ideas"] => :ideas

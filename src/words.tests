@@ -264,6 +264,21 @@ test "a refusal names the first word in doubt, whatever the reason" {
   expect heard("Not under. She tugs a weed") == doubts("under")
 }
 
+test "wiggle is read as again is, and is only story inside a tale" {
+  expect read("Wiggle!") == :wiggle(none) and read("“wiggle 3”") == :wiggle(3)
+  for line in [
+    "_", "_3", "_ 0", "_ -1", "_ three", "_ 1 2", "_ it", "_, under", "e2 _", "_ 2 east",
+  ] {
+    (again, wiggle) = (line.replace("_", "again"), line.replace("_", "wiggle"))
+    expect heard(wiggle) == heard(again)
+    if heard(again) == "not a tale" {
+      expect read(again) is :again(number) and read(wiggle) == :wiggle(number)
+    }
+  }
+
+  expect heard("east 2, wiggle, and pull") == "east 2, pull"
+}
+
 test "a tale reads back as it was told" (runs: List<(Heading, Hops)>) {
   tale = runs.map(((heading, hops)) => "{heading.name} {hops}, ").join("") + "pull"
   expect actions(tale) == tale
