@@ -118,7 +118,7 @@ fn Game.lay_again(edit self, number: Int, edit lines: List<Text>) {
   @start(@adventures[at].meadow, news, edit lines)
 }
 
-fn Game.wiggle(self, number: Int, edit lines: List<Text>) {
+fn Game.wiggle(edit self, number: Int, edit lines: List<Text>) {
   at = @recall(number, edit lines) else return
   meadow = @adventures[at].meadow
   left = meadow.tangle().pull().remains
@@ -127,7 +127,9 @@ fn Game.wiggle(self, number: Int, edit lines: List<Text>) {
     return
   }
 
-  lines.append(report.tell_wiggle(number, meadow, Wiggle.of(left)))
+  wiggle = Wiggle.of(left)
+  lines.append(report.tell_wiggle(number, meadow, wiggle))
+  @adventures[at].remember_wiggle(wiggle.remains)
 }
 
 // While the rabbit is asking, a plain "back" only takes back the question.

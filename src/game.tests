@@ -590,3 +590,18 @@ test "a wiggle that frees nothing tells no slide, and describes what the pull le
     wiggle_warning,
   ]
 }
+
+const loose_tale = "e7 s3 w2 n4 u w4 s3 o e6 o u, pull"
+const overhand_tale = "e6 n2 w3 s4 o e2 n3 u e4 o, pull"
+
+test "the list of adventures tells of each wiggle that freed a crossing" {
+  tales = [slack_tale, loose_tale, overhand_tale, slack_tale, "e pull"]
+  wiggles = ["wiggle 1", "wiggle 2", "wiggle 2", "wiggle 3", "wiggle 5"]
+  expect replied(tales[..] + wiggles[..] + ["adventures"]) == """
+    Adventure 1 took 40 hops, made 4 crossings and left 4 crossings. It wiggled free.
+    Adventure 2 took 30 hops, made 4 crossings and left 4 crossings. It wiggled down to 3.
+    Adventure 3 took 24 hops, made 3 crossings and left 3 crossings.
+    Adventure 4 took 40 hops, made 4 crossings and left 4 crossings.
+    Adventure 5 took 1 hop, made 0 crossings and pulled straight.
+    """
+}

@@ -4,26 +4,44 @@ import ./meadow { Meadow }
 import ./shape { Likeness, Shape }
 import ./tangle { Tangle }
 
-// The rope as it lay before the pull, and what the pull left.
-pub type Adventure { pub readonly meadow: Meadow, shape: Shape, left: Size }
+// What a pull or a wiggle left, and how many crossings that has.
+data Leftover { shape: Shape, size: Size }
+
+fn Leftover.of(remains: Tangle) -> Leftover {
+  claim result.shape == Shape.of(remains) and result.size == remains.crossings.size
+
+  Leftover { shape: Shape.of(remains), size: remains.crossings.size }
+}
+
+// The rope as it lay before the pull, what the pull left, and what any wiggle left of that.
+pub type Adventure { pub readonly meadow: Meadow, pulled: Leftover, wiggled: Leftover? = none }
   // Shapes can only be compared if no end is caught inside them.
   claim has_both_ends_outside(@meadow)
 
 pub fn Adventure.new(take meadow: Meadow, remains: Tangle) -> Adventure {
   proved require has_both_ends_outside(meadow), remains == meadow.tangle().pull().remains
   claim result.meadow == old meadow
-  claim result.shape == Shape.of(remains) and result.left == remains.crossings.size
+  claim result.pulled == Leftover.of(remains) and result.wiggled is none
 
-  Adventure { meadow, shape: Shape.of(remains), left: remains.crossings.size }
+  Adventure { meadow, pulled: Leftover.of(remains) }
 }
 
+pub fn Adventure.remember_wiggle(edit self, remains: Tangle) { @wiggled = Leftover.of(remains) }
+
 fn Adventure.outcome(self) -> Text {
-  if @left == 0 { "pulled straight" } else { "left {@left} crossings" }
+  if @pulled.size == 0 { "pulled straight" } else { "left {@pulled.size} crossings" }
+}
+
+// Empty unless a wiggle freed a crossing.
+fn Adventure.postscript(self) -> Text {
+  wiggled = @wiggled else return ""
+  if wiggled.size == @pulled.size { return "" }
+  if wiggled.size == 0 { " It wiggled free." } else { " It wiggled down to {wiggled.size}." }
 }
 
 spec fn is_closest(earlier: [Adventure], shape: Shape, at: Int, likeness: Likeness) -> Bool {
   every other, adventure in earlier {
-    if shape.likeness(adventure.shape) is some(rival) {
+    if shape.likeness(adventure.pulled.shape) is some(rival) {
       Int(likeness) < Int(rival) or (likeness == rival and at <= other)
     }
   }
@@ -32,16 +50,16 @@ spec fn is_closest(earlier: [Adventure], shape: Shape, at: Int, likeness: Likene
 // The position of the first earlier adventure that's as alike as any, and how it's alike.
 fn closest(earlier: [Adventure], shape: Shape) -> (Size, Likeness)? {
   claim if result is some((at, likeness)) {
-    at < earlier.size and shape.likeness(earlier[at].shape) == likeness
+    at < earlier.size and shape.likeness(earlier[at].pulled.shape) == likeness
   } else {
-    every adventure in earlier { shape.likeness(adventure.shape) is none }
+    every adventure in earlier { shape.likeness(adventure.pulled.shape) is none }
   }
 
   claim if result is some((at, likeness)) { is_closest(earlier, shape, at, likeness) }
 
   var best: (Size, Likeness)? = none
   for at, adventure in earlier {
-    likeness = shape.likeness(adventure.shape) else continue
+    likeness = shape.likeness(adventure.pulled.shape) else continue
     if likeness is :same { return (at, likeness) }
     if best is not some((_, known)) or Int(likeness) < Int(known) { best = (at, likeness) }
   }
@@ -50,14 +68,14 @@ fn closest(earlier: [Adventure], shape: Shape) -> (Size, Likeness)? {
 }
 
 fn compare_shapes(earlier: [Adventure], latest: Adventure) -> Text {
-  (at, likeness) = closest(earlier, latest.shape) else {
-    if latest.left == 0 { return "That's the first time my rope has pulled straight." }
+  (at, likeness) = closest(earlier, latest.pulled.shape) else {
+    if latest.pulled.size == 0 { return "That's the first time my rope has pulled straight." }
     return "No earlier adventure left this pattern, though it could be an old tangle in disguise."
   }
 
   name = "adventure {at + 1}"
   match likeness {
-    :same if latest.left == 0 => "My rope pulled straight in {name}, too."
+    :same if latest.pulled.size == 0 => "My rope pulled straight in {name}, too."
     :same => "I've seen this before! It's the very pattern that {name} left."
     :turned => "It's the pattern that {name} left, only turned over or end for end."
     :mirrored => "It's the mirror image of what {name} left, like my left ear and my right."
@@ -84,7 +102,7 @@ fn compare_choices(earlier: [Adventure], latest: Adventure) -> Text? {
 }
 
 fn compare_sizes(earlier: [Adventure], latest: Adventure) -> Text {
-  if earlier.all(adventure => adventure.left < latest.left) {
+  if earlier.all(adventure => adventure.pulled.size < latest.pulled.size) {
     return "I've never had so many crossings left."
   }
 
@@ -110,7 +128,9 @@ pub fn list(adventures: [Adventure]) -> List<Text> {
   for at, adventure in adventures {
     hops = (adventure.meadow.rope.size - 1).with_noun("hop", "hops")
     made = adventure.meadow.tangle().crossings.size.with_noun("crossing", "crossings")
-    lines.push("Adventure {at + 1} took {hops}, made {made} and {adventure.outcome()}.")
+    lines.push(
+      "Adventure {at + 1} took {hops}, made {made} and {adventure.outcome()}.{adventure.postscript()}"
+    )
   }
 
   lines
