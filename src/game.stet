@@ -130,6 +130,7 @@ fn Game.wiggle(edit self, number: Int, edit lines: List<Text>) {
   wiggle = Wiggle.of(left)
   lines.append(report.tell_wiggle(number, meadow, wiggle))
   @adventures[at].remember_wiggle(wiggle.remains)
+  if journal.compare_wiggle(@adventures, at) is some(likeness) { lines.extend(["", likeness]) }
 }
 
 // While the rabbit is asking, a plain "back" only takes back the question.

@@ -605,3 +605,62 @@ test "the list of adventures tells of each wiggle that freed a crossing" {
     Adventure 5 took 1 hop, made 0 crossings and pulled straight.
     """
 }
+
+test "a later pull is compared with a wiggle, but its history goes by pulls alone" {
+  expect said([slack_tale, "wiggle", "e4 n2 w2 s4 u, pull"]).ends_with("""
+    "That was adventure 2. My rope pulled straight in adventure 1's wiggle, too. My last adventure left 4 crossings."
+    Back at the tree, a fresh rope waits. Tell a new tale, or say "again".
+    """)
+  expect said([loose_tale, "wiggle", overhand_tale]).contains("""
+    "That was adventure 2. It's the pattern that adventure 1's wiggle left, only turned over or end for end. My last adventure left 4 crossings."
+    """)
+}
+
+test "a wiggle is compared with later adventures too, and with their wiggles" {
+  expect replied([loose_tale, overhand_tale, "wiggle 1"]) == """
+    The rabbit picks up what adventure 1 left, and WIGGLES it.
+    The strand on top at crossings 2 and 3 slides across crossing 1.
+    The loop at crossing 3, in the daisies, shrinks to the size of a pea, flips over and is gone.
+    The rope creaks, and nothing more slips.
+
+    "3 crossings are left. From the tree, my rope goes over 1, under 2, over 4, under 1, over 2, under 4."
+    "The tangle weaves over and under by turns. Every crossing twists to the right. It looks like what sailors call a right-handed overhand."
+
+    {wiggle_warning}
+
+    "It's the pattern that adventure 2 left, only turned over or end for end."
+    """
+  expect replied([loose_tale, overhand_tale, "wiggle 1", "wiggle 2"]).ends_with(
+    "\n\n\"It's the pattern that adventure 1's wiggle left, only turned over or end for end.\""
+  )
+}
+
+test "a wiggle is never compared with its own adventure" {
+  tale = "e7 n1 w3 s4 o e1 n3 u u e1 s1 o u, pull"
+  story = """
+    The strand on top at crossings 1 and 3 slides across crossing 2.
+    The loop at crossing 3, in the clover, shrinks to the size of a pea, flips over and is gone.
+    The rope creaks, and nothing more slips.
+
+    "4 crossings are left. From the tree, my rope goes over 2, under 1, over 5, under 4, over 1, under 2, over 4, under 5."
+    "The tangle weaves over and under by turns. Its twists go 2 to the right and 2 to the left. It looks like what sailors call a figure eight."
+
+    {wiggle_warning}
+    """
+
+  seen = "\"I've seen this before! It's the very pattern that adventure"
+  expect replied([tale, "wiggle", "wiggle"]).ends_with(story)
+  expect replied([tale, "wiggle", "again", "pull", "wiggle"])
+    .ends_with("{story}\n\n{seen} 1's wiggle left.\"")
+  expect replied([tale, "wiggle", "again", "pull", "wiggle", "wiggle 1"])
+    .ends_with("{story}\n\n{seen} 2's wiggle left.\"")
+}
+
+test "the most alike wins, then the lowest number, then the pull before the wiggle" {
+  expect said([loose_tale, "wiggle", overhand_tale, overhand_tale])
+    .contains("the very pattern that adventure 2 left")
+  expect said([slack_tale, "e pull", "wiggle 1", "e pull"])
+    .contains("pulled straight in adventure 1's wiggle, too")
+  expect said([overhand_tale, "wiggle", overhand_tale])
+    .contains("the very pattern that adventure 1 left")
+}

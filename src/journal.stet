@@ -39,48 +39,75 @@ fn Adventure.postscript(self) -> Text {
   if wiggled.size == 0 { " It wiggled free." } else { " It wiggled down to {wiggled.size}." }
 }
 
-spec fn is_closest(earlier: [Adventure], shape: Shape, at: Int, likeness: Likeness) -> Bool {
-  every other, adventure in earlier {
-    if shape.likeness(adventure.pulled.shape) is some(rival) {
-      Int(likeness) < Int(rival) or (likeness == rival and at <= other)
-    }
+// The two things that an adventure can have left. The first wins a tie.
+table Stage | suffix: Str {
+  pull      | ""
+  wiggle    | "'s wiggle"
+}
+
+fn Adventure.likeness(self, stage: Stage, shape: Shape) -> Likeness? {
+  match stage {
+    :pull => shape.likeness(@pulled.shape)
+    :wiggle => if @wiggled is some(wiggled) { shape.likeness(wiggled.shape) } else { none }
   }
 }
 
-// The position of the first earlier adventure that's as alike as any, and how it's alike.
-fn closest(earlier: [Adventure], shape: Shape) -> (Size, Likeness)? {
-  claim if result is some((at, likeness)) {
-    at < earlier.size and shape.likeness(earlier[at].pulled.shape) == likeness
-  } else {
-    every adventure in earlier { shape.likeness(adventure.pulled.shape) is none }
+// A shape is like what the adventure at this position left at this stage.
+data Resemblance { at: Size, stage: Stage, likeness: Likeness }
+
+// The most alike wins, then the lowest number, then the pull before the wiggle.
+spec fn holds_off(best: Resemblance, at: Int, stage: Stage, likeness: Likeness) -> Bool {
+  if best.likeness != likeness { return Int(best.likeness) < Int(likeness) }
+  if best.at != at { return best.at < at }
+  best.stage is :pull or stage is :wiggle
+}
+
+// The first that's as alike as any. `own` is the position of the shape's own adventure.
+fn closest(adventures: [Adventure], shape: Shape, own: Size) -> Resemblance? {
+  claim if result is some(best) {
+    best.at < adventures.size
+      and best.at != own
+      and adventures[best.at].likeness(best.stage, shape) == best.likeness
   }
 
-  claim if result is some((at, likeness)) { is_closest(earlier, shape, at, likeness) }
+  claim every at, adventure in adventures {
+    every stage: Stage {
+      if at != own and adventure.likeness(stage, shape) is some(rival) {
+        result is some(best) and holds_off(best, at, stage, rival)
+      }
+    }
+  }
 
-  var best: (Size, Likeness)? = none
-  for at, adventure in earlier {
-    likeness = shape.likeness(adventure.pulled.shape) else continue
-    if likeness is :same { return (at, likeness) }
-    if best is not some((_, known)) or Int(likeness) < Int(known) { best = (at, likeness) }
+  var best: Resemblance? = none
+  for at, adventure in adventures {
+    if at == own { continue }
+    for stage in Stage.all {
+      likeness = adventure.likeness(stage, shape) else continue
+      found = Resemblance { at, stage, likeness }
+      if likeness is :same { return found }
+      if best is not some(known) or Int(likeness) < Int(known.likeness) { best = found }
+    }
   }
 
   best
 }
 
-fn compare_shapes(earlier: [Adventure], latest: Adventure) -> Text {
-  (at, likeness) = closest(earlier, latest.pulled.shape) else {
-    if latest.pulled.size == 0 { return "That's the first time my rope has pulled straight." }
-    return "No earlier adventure left this pattern, though it could be an old tangle in disguise."
-  }
-
-  name = "adventure {at + 1}"
-  match likeness {
-    :same if latest.pulled.size == 0 => "My rope pulled straight in {name}, too."
+fn tell_likeness(adventures: [Adventure], left: Leftover, own: Size) -> Text? {
+  best = try closest(adventures, left.shape, own)
+  name = "adventure {best.at + 1}{best.stage.suffix}"
+  match best.likeness {
+    :same if left.size == 0 => "My rope pulled straight in {name}, too."
     :same => "I've seen this before! It's the very pattern that {name} left."
     :turned => "It's the pattern that {name} left, only turned over or end for end."
     :mirrored => "It's the mirror image of what {name} left, like my left ear and my right."
     :rejoined => "If I joined its two ends, it would make the same ring as what {name} left."
   }
+}
+
+fn compare_shapes(earlier: [Adventure], latest: Adventure) -> Text {
+  if tell_likeness(earlier, latest.pulled, earlier.size) is some(sentence) { return sentence }
+  if latest.pulled.size == 0 { return "That's the first time my rope has pulled straight." }
+  "No earlier adventure left this pattern, though it could be an old tangle in disguise."
 }
 
 fn is_same_path(a: Meadow, b: Meadow) -> Bool {
@@ -117,6 +144,11 @@ pub fn compare(earlier: [Adventure], latest: Adventure) -> Text {
 
   history = compare_choices(earlier, latest) else compare_sizes(earlier, latest)
   "\"That was adventure {earlier.size + 1}. {compare_shapes(earlier, latest)} {history}\""
+}
+
+// What the rabbit says of the wiggle of the adventure at this position, if any other is alike.
+pub fn compare_wiggle(adventures: [Adventure], at: Size) -> Text? {
+  "\"{try tell_likeness(adventures, try adventures[at].wiggled, at)}\""
 }
 
 pub fn list(adventures: [Adventure]) -> List<Text> {

@@ -1,7 +1,8 @@
 import random
 import ./fence { is_fenced_in }
-import ./helpers { figure_eight, laid, overhand, vouches, wandered }
+import ./helpers { figure_eight, laid, overhand, slack, vouches, wandered }
 import ./tangle { Pass }
+import ./wiggle { Wiggle }
 
 fn adventure(hops: Str) -> Adventure {
   Adventure.new(laid(hops), laid(hops).tangle().pull().remains)
@@ -57,38 +58,47 @@ fn turns(passes: [Pass], is_mirrored: Bool = false) -> List<Pattern> {
 }
 
 // What the model keeps of an adventure.
-data Memory { meadow: Meadow, left: List<Pass> }
+data Memory { meadow: Meadow, left: List<Pass>, wiggled: List<Pass>? = none }
 
 fn Memory.ending(self) -> Text {
   if @left.is_empty() { "pulled straight" } else { "left {@left.size / 2} crossings" }
 }
 
-fn true_likeness(earlier: [Memory], left: [Pass]) -> Text {
-  if left.is_empty() {
-    at = earlier.find_where(each => each.left.is_empty())
-      else return "That's the first time my rope has pulled straight."
-    return "My rope pulled straight in adventure {at + 1}, too."
+// The name and the pattern of all that the adventures left, in order, but for the one at `own`.
+fn leftovers(memories: [Memory], own: Size) -> List<(Text, Pattern)> {
+  var found = List<(Text, Pattern)>()
+  for at, memory in memories {
+    if at == own { continue }
+    found.push(("adventure {at + 1}", pattern(memory.left)))
+    if memory.wiggled is some(left) { found.push(("adventure {at + 1}'s wiggle", pattern(left))) }
   }
 
-  patterns = earlier.map(each => pattern(each.left))
-  if patterns.find_where(each => each == pattern(left)) is some(at) {
-    return "I've seen this before! It's the very pattern that adventure {at + 1} left."
+  found
+}
+
+fn true_match(others: [(Text, Pattern)], left: [Pass]) -> Text? {
+  if others.first_where(each => each.1 == pattern(left)) is some((name, _)) {
+    if left.is_empty() { return "My rope pulled straight in {name}, too." }
+    return "I've seen this before! It's the very pattern that {name} left."
   }
 
-  if patterns.find_where(each => turns(left).has(each)) is some(at) {
-    return "It's the pattern that adventure {at + 1} left, only turned over or end for end."
+  if others.first_where(each => turns(left).has(each.1)) is some((name, _)) {
+    return "It's the pattern that {name} left, only turned over or end for end."
   }
 
-  if patterns.find_where(each => turns(left, is_mirrored: true).has(each)) is some(at) {
-    return "It's the mirror image of what adventure {at + 1} left, like my left ear and my right."
+  if others.first_where(each => turns(left, is_mirrored: true).has(each.1)) is some((name, _)) {
+    return "It's the mirror image of what {name} left, like my left ear and my right."
   }
 
   rings =
     List.filled_by(left.size, cut => turns(left[cut..] + left[..cut])).flat_map(ring => copy ring)
-  if patterns.find_where(each => rings.has(each)) is some(at) {
-    return "If I joined its two ends, it would make the same ring as what adventure {at + 1} left."
-  }
+  (name, _) = try others.first_where(each => rings.has(each.1))
+  "If I joined its two ends, it would make the same ring as what {name} left."
+}
 
+fn true_likeness(earlier: [Memory], left: [Pass]) -> Text {
+  if true_match(leftovers(earlier, earlier.size), left) is some(sentence) { return sentence }
+  if left.is_empty() { return "That's the first time my rope has pulled straight." }
   "No earlier adventure left this pattern, though it could be an old tangle in disguise."
 }
 
@@ -173,5 +183,40 @@ test "every comparison, and the list of adventures, is true word for word" {
     "in disguise", "so many", "My last", "same choices", "at crossing ", "at crossings ",
   ] {
     expect everything.contains(words)
+  }
+}
+
+test "so is every comparison once some adventures have been wiggled, in any order" {
+  var pulls_said = "", wiggles_said = "", unlike = 0
+  for seed in 0..100 {
+    var rng = random.new(u64(seed)), adventures = List<Adventure>(), memories = List<Memory>()
+    for meadow in [laid(slack)] + sitting(u64(seed)) {
+      remains = meadow.tangle().pull().remains
+      (latest, memory) = (Adventure.new(meadow, remains), Memory { meadow, left: remains.passes() })
+      if not memories.is_empty() {
+        said = compare(adventures, latest)
+        expected = "{true_likeness(memories, memory.left)} {true_history(memories, memory)}"
+        expect said == "\"That was adventure {memories.size + 1}. {expected}\""
+        pulls_said.add(said)
+      }
+
+      adventures.push(latest)
+      memories.push(memory)
+
+      at = rng.below(memories.size)
+      if memories[at].left.is_empty() { continue }  // There's nothing to wiggle.
+
+      wiggled = Wiggle.of(memories[at].meadow.tangle().pull().remains).remains
+      adventures[at].remember_wiggle(wiggled)
+      memories[at].wiggled = wiggled.passes()
+      sentence = true_match(leftovers(memories, at), wiggled.passes())
+      expect compare_wiggle(adventures, at) == sentence.map(words => "\"{words}\"")
+      if sentence is some(words) { wiggles_said.add(words) } else { unlike += 1 }
+    }
+  }
+
+  expect unlike > 0 and not vouches(pulls_said + wiggles_said)
+  for words in ["wiggle, too.", "wiggle left.", "wiggle left, only", "wiggle left, like"] {
+    expect pulls_said.contains(words) and wiggles_said.contains(words)
   }
 }
