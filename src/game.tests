@@ -664,3 +664,25 @@ test "the most alike wins, then the lowest number, then the pull before the wigg
   expect said([overhand_tale, "wiggle", overhand_tale])
     .contains("the very pattern that adventure 1 left")
 }
+
+test "wiggles anywhere in a sitting only change the replies that tell of them" (seed: u64) {
+  var rng = random.new(seed), plain = after([slack_tale, loose_tale]), wiggly = copy plain
+  for _ in 0..200 {
+    if rng.below(4) == 0 {
+      story = wiggly.reply("wiggle {rng.below(plain.adventures.size + 2)}")
+      expect not story.any(line => vouches(line) or line.starts_with("#"))
+      expect story.has(wiggle_warning) == story.any(line => line.contains("crossings are left"))
+      expect story[story.size - 1].ends_with("Over or under?")
+        == (plain.outing.asking_at() is not none)
+    }
+
+    typed = random_line(edit rng, plain.outing.asking_at() is not none)
+    (expected, heard) = (plain.reply(typed), wiggly.reply(typed))
+    expect heard.size == expected.size
+    for at, line in heard {
+      expect line == expected[at]
+        or (line.starts_with("\"That was adventure") and line.contains("'s wiggle"))
+        or line.starts_with("{expected[at]} It wiggled ")
+    }
+  }
+}

@@ -1,6 +1,6 @@
 #!/bin/sh
-# Plays the built program at its largest: a rope woven through the whole meadow, a long sitting,
-# very long lines, and bytes that aren't text.
+# Plays the built program at its largest: a rope woven through the whole meadow, long sittings of
+# pulls and of wiggles, very long lines, and bytes that aren't text.
 set -e
 
 # Five rows, and then nine columns across them, which make 45 crossings.
@@ -14,6 +14,18 @@ answers=$(awk 'BEGIN { for (i = 0; i < 45; i++) printf "%s ", i % 2 ? "over" : "
 } | "$PROGRAM" > sitting.txt
 grep -q "^Adventure 1 took 121 hops, made 45 crossings and left 44 crossings.$" sitting.txt
 grep -q "^Adventure 301 took 121 hops, made 45 crossings" sitting.txt
+
+# The first choices are the slowest to wiggle that a search found. Each flip then makes new ones.
+# All 1,001 take about a second, so the limit would notice a wait of 30 ms for each.
+slowest="o o u o u o o u o o u o u o o u o u o u o o o o u u u o u u o u u u o u o o o o o u o u o"
+{
+  printf '%s\n%s\npull\nwiggle\n' "$weave" "$slowest"
+  awk 'BEGIN { for (i = 0; i < 1000; i++) print "again\nflip " 1 + i * i % 997 % 45 "\npull\nwiggle" }'
+  echo adventures
+} | timeout 30 "$PROGRAM" > wiggles.txt
+test "$(grep -c "WIGGLES it.$\|nothing to wiggle.$" wiggles.txt)" = 1001
+grep -q "^The strand on top at crossings" wiggles.txt
+grep -q "^Adventure 1001 took 121 hops, made 45 crossings" wiggles.txt
 
 {
   awk 'BEGIN { for (i = 0; i < 200000; i++) printf "very "; print "far east 2" }'
