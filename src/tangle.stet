@@ -99,7 +99,7 @@ pub fn Slip.frees(self, crossing: Crossing) -> Bool {
 }
 
 // Nothing lies on or under the rope between these two points.
-spec fn is_bare(crossings: [Crossing], a: Int, b: Int) -> Bool {
+pub spec fn is_bare(crossings: [Crossing], a: Int, b: Int) -> Bool {
   every other in crossings {
     not (a < other.over_at < b or b < other.over_at < a)
       and not (a < other.under_at < b or b < other.under_at < a)
@@ -176,11 +176,13 @@ pub fn Tangle.pull(self) -> Pull {
   claim can_all_slip(@crossings, result.slips)
   claim result.remains.crossings == after(@crossings, result.slips)
   claim is_stuck(result.remains.crossings)
+  claim is_stuck(@crossings) or result.remains.crossings.size < @crossings.size
   claim terminates
 
   var slips = List<Slip>(), remains = self
   loop {
     invariant can_all_slip(@crossings, slips) and remains.crossings == after(@crossings, slips)
+    invariant remains == self or remains.crossings.size < @crossings.size
     decreases remains.crossings.size
 
     slip = remains.next_slip() else return Pull { slips, remains }
