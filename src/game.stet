@@ -119,6 +119,11 @@ fn Game.lay_again(edit self, number: Int, edit lines: List<Text>) {
 }
 
 fn Game.wiggle(edit self, number: Int, edit lines: List<Text>) {
+  // The rope, its question and the held tale stay, and so does each rope that "again" can lay.
+  claim identical(self, Game { ..old self, adventures: @adventures })
+  claim @adventures.size == (old @adventures).size
+  claim every at, adventure in old @adventures { @adventures[at].meadow == adventure.meadow }
+
   at = @recall(number, edit lines) else return
   meadow = @adventures[at].meadow
   left = meadow.tangle().pull().remains

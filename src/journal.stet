@@ -3,6 +3,7 @@ import ./fence { has_both_ends_outside }
 import ./meadow { Meadow }
 import ./shape { Likeness, Shape }
 import ./tangle { Tangle }
+import ./wiggle { Wiggle }
 
 // What a pull or a wiggle left, and how many crossings that has.
 data Leftover { shape: Shape, size: Size }
@@ -26,7 +27,13 @@ pub fn Adventure.new(take meadow: Meadow, remains: Tangle) -> Adventure {
   Adventure { meadow, pulled: Leftover.of(remains) }
 }
 
-pub fn Adventure.remember_wiggle(edit self, remains: Tangle) { @wiggled = Leftover.of(remains) }
+pub fn Adventure.remember_wiggle(edit self, remains: Tangle) {
+  proved require remains == Wiggle.of(@meadow.tangle().pull().remains).remains
+  claim @wiggled == Leftover.of(remains)
+  claim @meadow == old @meadow and @pulled == old @pulled
+
+  @wiggled = Leftover.of(remains)
+}
 
 fn Adventure.outcome(self) -> Text {
   if @pulled.size == 0 { "pulled straight" } else { "left {@pulled.size} crossings" }
@@ -62,6 +69,18 @@ spec fn holds_off(best: Resemblance, at: Int, stage: Stage, likeness: Likeness) 
   best.stage is :pull or stage is :wiggle
 }
 
+// The adventure at this position is no closer at this stage than `best` is.
+spec fn is_no_closer(
+  best: Resemblance?,
+  adventure: Adventure,
+  at: Int,
+  stage: Stage,
+  shape: Shape,
+) -> Bool {
+  rival = adventure.likeness(stage, shape) else return true
+  best is some(known) and holds_off(known, at, stage, rival)
+}
+
 // The first that's as alike as any. `own` is the position of the shape's own adventure.
 fn closest(adventures: [Adventure], shape: Shape, own: Size) -> Resemblance? {
   claim if result is some(best) {
@@ -71,17 +90,29 @@ fn closest(adventures: [Adventure], shape: Shape, own: Size) -> Resemblance? {
   }
 
   claim every at, adventure in adventures {
-    every stage: Stage {
-      if at != own and adventure.likeness(stage, shape) is some(rival) {
-        result is some(best) and holds_off(best, at, stage, rival)
-      }
-    }
+    at == own or every stage in Stage.all { is_no_closer(result, adventure, at, stage, shape) }
   }
 
   var best: Resemblance? = none
   for at, adventure in adventures {
+    invariant if best is some(known) { known.at < at and known.likeness is not :same }
+    invariant every done, other in adventures[..at] {
+      done == own or every stage in Stage.all { is_no_closer(best, other, done, stage, shape) }
+    }
+
     if at == own { continue }
-    for stage in Stage.all {
+    for turn, stage in Stage.all {
+      invariant if best is some(known) {
+        (known.at < at or (known.at == at and Int(known.stage) < turn))
+          and known.likeness is not :same
+      }
+
+      invariant every done, other in adventures[..at] {
+        done == own or every each in Stage.all { is_no_closer(best, other, done, each, shape) }
+      }
+
+      invariant every tried in Stage.all[..turn] { is_no_closer(best, adventure, at, tried, shape) }
+
       likeness = adventure.likeness(stage, shape) else continue
       found = Resemblance { at, stage, likeness }
       if likeness is :same { return found }

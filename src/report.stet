@@ -143,6 +143,13 @@ pub fn tell(meadow: Meadow, pull: Pull) -> List<Text> {
 
 // `meadow` is the rope as it lay in the adventure with this number.
 pub fn tell_wiggle(number: Int, meadow: Meadow, wiggle: Wiggle) -> List<Text> {
+  proved require has_both_ends_outside(meadow), wiggle == Wiggle.of(meadow.tangle().pull().remains)
+  claim result.last() == if wiggle.remains.crossings.is_empty() { straight } else { wiggle_caution }
+  claim wiggle.remains.crossings.is_empty()
+    or result[result.size - 1].ends_with(
+      "So this is not a proven knot, and it is not safe to trust with any weight.\""
+    )
+
   var lines: List<Text> = ["The rabbit picks up what adventure {number} left, and WIGGLES it."]
   var slips: Size = 0
   for round in wiggle.rounds {
