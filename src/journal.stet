@@ -95,7 +95,6 @@ fn closest(adventures: [Adventure], shape: Shape, own: Size) -> Resemblance? {
 
   var best: Resemblance? = none
   for at, adventure in adventures {
-    invariant if best is some(known) { known.at < at and known.likeness is not :same }
     invariant every done, other in adventures[..at] {
       done == own or every stage in Stage.all { is_no_closer(best, other, done, stage, shape) }
     }

@@ -195,6 +195,7 @@ proof fn sides_are_plain(crossings: [Crossing], slide: Slide, paint: [Int]) {
   require is_colorful(crossings, paint), can_slide(crossings, slide)
   claim has_plain_sides(paint, slide)
 
+  // The top side, then the middle one and then the bottom one.
   (a, b, c) = (slide.top_middle, slide.top_bottom, slide.middle_bottom)
   is_one_color(crossings, paint, min(a.over_at, b.over_at) - 1, max(a.over_at, b.over_at))
   is_one_color(crossings, paint, c.over_at - 1, c.over_at)

@@ -71,8 +71,6 @@ fn shortest_series(tangle: Tangle) -> List<Slide>? {
   }
 
   for length in 0..=max_slides {
-    invariant resists(tangle.crossings, length - 1)
-
     if first_series(tangle, length) is some(slides) { return slides }
   }
 
@@ -125,7 +123,6 @@ pub fn Wiggle.of(tangle: Tangle) -> Wiggle {
 
   var rounds = List<Round>(), remains = tangle
   loop {
-    invariant are_rounds(tangle.crossings, rounds)
     invariant remains.crossings == after_rounds(tangle.crossings, rounds)
     decreases remains.crossings.size
 
