@@ -27,6 +27,25 @@ Now type `again`, `flip 2` and `pull`, each on its own line, and it all slips aw
 what the rabbit understands, and `ideas` has more paths to try. Nothing here is advice on tying a
 knot that has to hold.
 
+## Wiggling
+A pull often stops where a real rope wouldn't. `e6 s3 w4 n5 o e8 s4 w4 u n5 o u, pull` leaves four
+crossings, but then `wiggle` frees them all:
+
+    The rabbit picks up what adventure 1 left, and WIGGLES it.
+    The strand on top at crossings 1 and 2 slides across crossing 3.
+    The loop at crossing 1, in the thistles, shrinks to the size of a pea, flips
+    over and is gone.
+    At crossings 2 and 4, one strand only lies on top of the other. The two slide
+    apart.
+    The loop at crossing 3, in the clover, closes like a sleepy eye and pops out.
+
+    "Nothing held! My rope runs straight from the tree to the hole."
+
+`wiggle` works on what the last adventure's pull left, and `wiggle 3` on the third's. The rabbit
+looks for the shortest series of slides after which a loop or an overlap can slip, pulls, and looks
+again. A series has **three slides at most**, so a tangle that resists a wiggle may still come
+undone. The adventure remembers what its wiggle left, and later ones are compared with that too.
+
 ## How a tale is read
 The rabbit goes by key words, and not by grammar. It refuses the whole line if a word that it would
 have obeyed is in doubt, which is in just these two cases:
@@ -41,7 +60,8 @@ A clause ends at a comma, a dash, a colon, a semicolon, the end of a sentence, "
 It can still misread a tale in other ways:
 - Other story that uses a key word counts, so "she picks up two carrots" runs north 2.
 - A word that it doesn't know is passed over.
-- `back`, `new` and `again` only work on a line of their own, and are passed over inside a tale.
+- `back`, `new`, `again` and `wiggle` only work on a line of their own, and are passed over inside a
+  tale.
 
 ## What's proved
 These hold for every call that returns. That the program never panics is only tested.
@@ -80,29 +100,52 @@ These hold for every call that returns. That the program never panics is only te
 - If any crossing is left, the report of a pull ends with the words "this is not a proven knot, and
   it is not safe to trust with any weight". That they reach the screen is only tested.
 
+**The wiggle** (src/slide.stet, src/wiggle.stet, src/paint.stet, src/game.stet)
+- A wiggle ends, and makes only slides and a pull's slips. In each slide, three crossings are joined
+  in pairs with no crossing between, one side is on top at both its corners, and all three corners
+  turn the same way. That this picks out the triangles with no rope inside is only tested.
+- A slide swaps the two crossings on each side, and changes no number, twist or top strand.
+- Each series has three slides at most, lets something slip, and is as short as any that would. The
+  pull after it leaves no loop or overlap. When the wiggle stops, no such series is left. Which
+  series wins a tie is only tested.
+- A tangle that can be three-colored never wiggles free.
+- A wiggle doesn't change the rope that's being laid, its question, the tale that it holds, the
+  number of adventures or the rope of any of them. Reading the command is only tested.
+- If any crossing is left, the story of a wiggle ends with the same words about a proven knot as a
+  pull's. Any likeness comes after that.
+
 **Comparisons** (src/alike.stet, src/journal.stet)
 - Two tangles are only found alike if their crossings match one for one, in order, level and hand:
   as they lie, turned, in a mirror or with their ends joined, whichever is said. If no likeness is
   found, none of those four fits.
-- The earlier adventure that's picked is the first of those found most alike. Putting that into
-  words is only tested.
+- Of what the other adventures' pulls and wiggles left, the one that's picked is the most alike,
+  then the lowest in number, then the pull before the wiggle. None is picked only if none is alike.
+  That it's the wiggle's own adventure that's left out, and the words, are only tested.
 
-The proofs stop at patterns of crossings. That a real rope can make those two moves, and that a
+The proofs stop at patterns of crossings. That a real rope can make those three moves, and that a
 pattern settles which tangle it is, are taken from knot theory.
 
 ## What's only tested
 The tests judge knots by the Jones polynomial, at one point. It can show that two tangles differ,
 but not that they're the same.
-- That no slip changes the polynomial, on random ropes.
+- That no slip or slide changes the polynomial, on small tangles and random ropes.
+- The slides that are found, and the series that's picked, against a plain model that traces the
+  regions of the ground. It's tried on tangles of up to five crossings, on random ropes and on the
+  rope that fills the meadow.
+- That every slide and slip of a wiggle is told, in order and in the right patch. A listener acts
+  out the story, and has to be left with the tangle that's described.
+- That the rope of 45 crossings wiggles without a wait. The slowest choices that a search found take
+  about 2 ms.
 - How a tangle is split into clumps, and all that the rabbit says of them. This is compared word for
   word with a plain model that names each clump by its polynomial. It's tried on every stuck tangle
   of up to four crossings, which is every one that gets a name, on every pair of those in a row, and
   on random ropes.
-- The words of each comparison and of the list of adventures, against a plain model.
-- That the narration matches the rope and the slips, and that no line but the warning uses words
-  such as "knot", "safe" or "trust".
+- The words of each comparison and of the list of adventures, against a plain model. What the list
+  says of a wiggle is tested by examples.
+- That the narration matches the rope and the slips, and that no line but the two warnings uses
+  words such as "knot", "safe" or "trust".
 - That the rabbit does what was typed, pulls whenever it isn't fenced in, and only rests on its rope
   while it's asking.
 - That each crossing gets the choice meant for it, whether that was in the tale or in an answer.
-- That an `again` or a `flip` with a number that isn't there changes nothing at all.
+- That an `again`, a `wiggle` or a `flip` with a number that isn't there changes nothing at all.
 - Reading a tale, holding the rest of one during a question, and the map.
