@@ -53,6 +53,11 @@ table Stage | suffix: Str {
 }
 
 fn Adventure.likeness(self, stage: Stage, shape: Shape) -> Likeness? {
+  claim if stage is :pull { result == shape.likeness(@pulled.shape) }
+  claim if stage is :wiggle {
+    if @wiggled is some(wiggled) { result == shape.likeness(wiggled.shape) } else { result is none }
+  }
+
   match stage {
     :pull => shape.likeness(@pulled.shape)
     :wiggle => if @wiggled is some(wiggled) { shape.likeness(wiggled.shape) } else { none }
