@@ -1,5 +1,10 @@
 # Notes
 
+## Open questions
+- Should `forward` bring back the question that a `back` dropped? The ticket doesn't say. For now it
+  puts back hops alone, and only asks again if they leave the rabbit on its rope, partway across
+  several strands. The rest of the run and of the tale stay dropped either way, by rule 9.
+
 ## What must always hold
 1. Wherever my rope meets itself, exactly one strand is over and one is under, the way I chose.
 2. A pull does only what a real rope could do with both of its ends held.
@@ -15,6 +20,8 @@
     told.
 11. A wiggle never changes the rope that I'm laying, its question, the tale that it holds, or the
     rope that `again` lays.
+12. `back` and then `forward` leaves my rope just as it lay.
+13. A `forward` with nothing to undo changes nothing.
 
 ## Other rules
 - The meadow is 12 spots by 7. The tree stands against the west hedge, so the rope can't circle it.
@@ -23,9 +30,9 @@
 - A run that's blocked keeps the hops that it made, and drops the rest of its line.
 - A rabbit that's fenced in by its rope can't pull, since the outcome would depend on how its end
   got out.
-- A question holds the rest of the tale until it's answered. A new direction, `back`, `new` or
-  `again` drops both. One line can answer several questions, and skips the crossings where the tale
-  has chosen.
+- A question holds the rest of the tale until it's answered. A new direction, `back`, `new`,
+  `again` or a `forward` that puts back hops drops both. One line can answer several questions, and
+  skips the crossings where the tale has chosen.
 - A choice may come before its run only at the start of a line. Later in one, the rabbit says that
   there's no rope, and stops.
 - During a question, a tale whose first action is a pull is refused whole. That pull isn't carried
@@ -33,6 +40,15 @@
 - A line that's refused whole shows no map, and any open question is asked again.
 - During a question, a plain `back` takes back only the question, and any hops onto the rope.
   With a number, it counts the hops from where the rabbit stands.
+- Each `forward` undoes one more `back`, the latest first, and says how many hops that really took.
+  A `back` that took no hop doesn't count, and one that only took hops onto the rope does.
+- The `back`s are forgotten once the rabbit makes a new hop, or a pull, `new` or `again` gives it
+  another rope. Nothing else forgets them, not even a run that's blocked or asks before its first
+  hop, or a pull that can't be made.
+- A crossing that's flipped after a `back` stays flipped after the `forward`.
+- If `forward` leaves the rabbit on its rope, it asks about the next strand, and after the answers
+  only goes as far as the grass.
+- A `forward` with nothing to undo shows no map, and any open question is asked again.
 - `new` and `again` act at once, and can't be undone.
 - A line with a stray or bad number is refused whole.
 - A line is only refused for a word in doubt if nothing else is wrong with it. The refusal names the
