@@ -35,6 +35,7 @@ const help = """
     pull                 hold both ends, and pull the rope tight
   These go on a line of their own:
     back, back 3         take back some hops
+    forward, redo        put back the hops that the last "back" took
     flip 2               swap over and under at crossing 2
     again, again 3       lay out the last adventure's rope, or the third's
     wiggle, wiggle 3     wiggle what the last pull left, or the third
@@ -76,6 +77,7 @@ fn Game.obey(edit self, line: Str, edit lines: List<Text>) {
   match words.read(line) {
     :tale(actions) => @tell(actions, edit lines)
     :back(count) => @go_back(count, edit lines)
+    :forward => @go_forward(edit lines)
     :flip(number) => if @outing.flip(number, edit lines) { @show(edit lines) }
     :again(number) => @lay_again(number else @adventures.size, edit lines)
     :wiggle(number) => @wiggle(number else @adventures.size, edit lines)
@@ -138,20 +140,21 @@ fn Game.wiggle(edit self, number: Int, edit lines: List<Text>) {
   if journal.compare_wiggle(@adventures, at) is some(likeness) { lines.extend(["", likeness]) }
 }
 
-// While the rabbit is asking, a plain "back" only takes back the question.
 fn Game.go_back(edit self, count: words.Hops?, edit lines: List<Text>) {
   spec before = (old @outing).meadow
   claim if count is some(hops) {
     is_cut_back(@outing.meadow, before, max(before.rope.size - hops, 1))
   }
 
-  if count is none and @outing.asking_at() is not none {
-    @drop_question(edit lines)
-  } else {
-    @held.clear()
-    @outing.go_back(count else 1, edit lines)
-  }
+  @held.clear()
+  @outing.go_back(count, edit lines)
+  @show(edit lines)
+}
 
+fn Game.go_forward(edit self, edit lines: List<Text>) {
+  if not @outing.go_forward(edit lines) { return }
+
+  @held.clear()
   @show(edit lines)
 }
 

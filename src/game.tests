@@ -686,3 +686,108 @@ test "wiggles anywhere in a sitting only change the replies that tell of them" (
     }
   }
 }
+
+const no_hops = "There are no hops to put back. \"forward\" only undoes a \"back\"."
+
+fn puts_back(hops: Str) -> Text { "The rabbit puts back {hops}, paying out the rope." }
+
+test "forward puts back the hops with their crossings, and shows the map" {
+  tale = "e6 n2 w3 s4 o e2 n3 u e4 o"
+  expect replied([tale, "back 20", "forward"])
+    == "{puts_back("20 hops")}\n{replied([tale, "look"])}"
+  expect replied([tale, "back 20", "forward", "pull"]) == replied([tale, "pull"])
+  expect said(["help"]).contains("forward, redo")
+}
+
+test "each forward undoes one more back, the latest first" {
+  var game = after(["e4 n2 w2 s4 u", "back", "undo 2"])
+  expect game.reply("forward")[0] == puts_back("2 hops")
+  expect game.reply("redo")[0] == puts_back("1 hop")
+  expect game.reply("forward") == [no_hops]
+  expect game == after(["e4 n2 w2 s4 u"])
+}
+
+test "forward counts the hops that a back really took, and skips one that took none" {
+  var game = Game.new()
+  expect game.reply("forward") == [no_hops]
+
+  for line in ["e3", "back 10", "back"] { _ = game.reply(line) }
+  expect game.reply("Forward!")[0] == puts_back("3 hops")
+
+  _ = game.reply("back")
+  expect game.reply("redo")[0] == puts_back("1 hop")
+  expect said(["e2 n w s2 over", "back", "forward"]) == puts_back("2 hops")
+  expect said(["e4 n2 w2 s4", "back", "forward"]) == no_hops
+}
+
+test "a new hop or another rope makes the rabbit forget every back" {
+  for line in ["w1", "w9", "pull", "new", "again"] {
+    expect replied(["e4 n2 w2 s4 u pull", "again", "back", "back", line, "forward"]) == no_hops
+  }
+
+  // The first of these hops ends in a question, and the second is an answer.
+  expect replied(["e4 n2 w2 s4 u", "back 4", "s4", "forward"]) == "{no_hops}\n{question}"
+  expect replied(["e4 n2 w2 s4 u", "back 3", "s4", "over", "forward"]) == no_hops
+
+  var game = after(["e4 n2", "back 2", "s1", "forward", "back"])
+  expect game.reply("forward")[0] == puts_back("1 hop")
+  expect game.reply("forward") == [no_hops]
+}
+
+test "a line that makes no hop and gives no other rope forgets no back" {
+  for line in [
+    "s1", "look", "forward 2", "She hops forward", "over", "not east", "flip 1", "again 2",
+    "wiggle",
+  ] {
+    var game = after([slack_tale, "e4 n2", "back", line])
+    expect game.reply("forward")[0] == puts_back("1 hop")
+
+    for rest in ["She runs forward, west 2, south 4", "under"] { _ = game.reply(rest) }
+    expect game.outing == after(["e4 n2 w2 s4 u"]).outing
+  }
+
+  // There's nothing to pull in the first, and the rabbit is fenced in in the second.
+  expect said(["e3", "back 3", "pull", "forward"]) == puts_back("3 hops")
+  expect said(["e5 n2 w3 s3 over e n2 under e", "back", "pull", "forward"]) == puts_back("1 hop")
+}
+
+test "a crossing that's flipped after a back stays flipped" {
+  tale = "e6 n2 w3 s4 o e2 n3 u e4 o"
+  expect after([tale, "back 4", "flip 2", "back 4", "flip 1", "forward", "forward"])
+    == after([tale, "flip 2", "flip 1"])
+}
+
+test "a forward with nothing to undo changes nothing, and any question is asked again" {
+  for tale in interrupted_tales {
+    var game = after([tale])
+    expect game.reply("forward") is [first, last]
+      and first == no_hops
+      and last.ends_with("Over or under?")
+    expect game == after([tale])
+  }
+}
+
+test "forward doesn't bring back the question or the tale that a back dropped" {
+  lines = ["e4 n2 w2 s4 e3, pull", "back 2", "forward"]
+  expect said(lines) == puts_back("2 hops")
+  expect after(lines) == after(["e4 n2 w2 s1"])
+}
+
+test "a forward during a question drops it, and its tale" {
+  lines = ["e4 n2 w2 s4 u", "back 3", "s2 e3, pull", "forward"]
+  expect said(lines[..3]) == question
+  expect said(lines) == puts_back("3 hops")
+  expect after(lines) == after(["e4 n2 w2 s4 u"])
+}
+
+test "a rabbit that's put back on its rope asks again, and only goes on to the grass" {
+  (back, hops) = each(("back", "1 hop"), ("back 3", "3 hops"))
+  lines = ["e3 n w2 n e s5 e, pull", "over", back, "forward"]
+  expect said(lines) == "{puts_back(hops)}\n{question}"
+  expect said(lines[..] + ["pull"]) == "{early_pull}\n{question}"
+  expect after(lines[..] + ["under"]) == after(["e3 n w2 n e s", "over", "under"])
+}
+
+test "the hops that a new direction takes off the rope aren't a back" {
+  expect said(["e3 n w2 n e s", "over", "west", "forward"]) == no_hops
+}

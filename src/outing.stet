@@ -7,7 +7,12 @@ import ./words { Hops }
 // The rabbit has met its rope, with this much of its run still to go.
 data Question { heading: Heading, hops: Hops }
 
-pub type Outing { pub readonly meadow: Meadow, question: Question? = none }
+pub type Outing {
+  pub readonly meadow: Meadow,
+  question: Question? = none,
+  // The rope as it lay before each "back" that can still be undone, with the latest last.
+  before_backs: List<Meadow> = [],
+}
   // A question is always about a strand that's right ahead, and can be crossed.
   claim if @question is some(asked) { @meadow.faces_strand(asked.heading) }
 
@@ -65,6 +70,7 @@ pub fn Outing.run(edit self, heading: Heading, hops: Hops, edit lines: List<Text
   while done < hops and @meadow.ahead(heading) is :grass {
     invariant @meadow.rope.size == before + done and done <= hops
 
+    @before_backs.clear()
     @meadow.hop(heading, :under) catch _ { panic("there was grass ahead") }
     done += 1
   }
@@ -116,6 +122,7 @@ pub fn Outing.choose(edit self, level: Level, edit lines: List<Text>) -> Bool {
     return false
   }
 
+  @before_backs.clear()
   @meadow.hop(heading, level) catch _ { panic("there was a strand ahead") }
   verb = match level {
     :over => "leaps OVER"
@@ -162,7 +169,7 @@ fn Outing.step_off_rope(edit self) {
 }
 
 // Drops any question, and retraces the last hops, and as many more as it takes to end on grass.
-pub fn Outing.go_back(edit self, hops: Hops, edit lines: List<Text>) {
+fn Outing.retrace(edit self, hops: Hops, edit lines: List<Text>) {
   claim is_cut_back(@meadow, old @meadow, max((old @meadow).rope.size - hops, 1))
 
   @question = none
@@ -182,6 +189,38 @@ pub fn Outing.go_back(edit self, hops: Hops, edit lines: List<Text>) {
       "The rabbit backs up {taken.with_noun("hop", "hops")}, gathering in the rope."
     }
   )
+}
+
+// While the rabbit is asking, a plain "back" only takes back the question.
+pub fn Outing.go_back(edit self, count: Hops?, edit lines: List<Text>) {
+  before = @meadow
+  if count is none and @question is not none {
+    @think_again(edit lines)
+  } else {
+    @retrace(count else 1, edit lines)
+  }
+
+  if @meadow.rope.size < before.rope.size { @before_backs.push(before) }
+}
+
+// Undoes the last "back", and drops any question. Returns false if there's none to undo.
+pub fn Outing.go_forward(edit self, edit lines: List<Text>) -> Bool {
+  meadow = @before_backs.pop() else {
+    lines.push("There are no hops to put back. \"forward\" only undoes a \"back\".")
+    return false
+  }
+
+  hops = meadow.rope.size - @meadow.rope.size
+  lines.push("The rabbit puts back {hops.with_noun("hop", "hops")}, paying out the rope.")
+
+  // A rabbit that was partway across several strands can't rest there, so it asks about the next.
+  // The rest of its run went with the dropped tale, so it will stop at the first grass.
+  last = meadow.rope.size - 1
+  heading = meadow.rope[last].heading
+  is_partway = meadow.is_crossed(last) and meadow.ahead(heading) is :strand
+  @question = if is_partway { Question { heading, hops: 1 } } else { none }
+  @meadow = meadow
+  true
 }
 
 // Changes the rabbit's choice at a crossing. Returns false if there's none with that number.
@@ -208,5 +247,8 @@ pub fn Outing.flip(edit self, number: Int, edit lines: List<Text>) -> Bool {
     "Suppose that the rabbit went {choice.level.opposite.name} at crossing {number} instead."
   )
   @meadow.flip(choice.spot)
+
+  // "forward" undoes a "back", and mustn't undo this too.
+  for edit meadow in @before_backs { meadow.flip(choice.spot) }
   true
 }

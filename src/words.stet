@@ -11,6 +11,7 @@ pub type Action = run(Heading, Hops) | choose(Level) | pull
 pub type Request =
   | tale(List<Action>)
   | back(Hops?)
+  | forward
   | flip(Int)
   | again(Int?)
   | wiggle(Int?)
@@ -278,6 +279,7 @@ pub fn read(typed: Str) -> Request {
     [] | ["look"] | ["map"] => :look
     ["back" | "undo"] => :back(none)
     ["back" | "undo", count] if hops_named(count) is some(hops) => :back(hops)
+    ["forward" | "redo"] => :forward
     ["flip", word] if word.to_int() is some(number) => :flip(number)
     ["flip", ..] => fail Puzzle.no_crossing
     ["again"] => :again(none)

@@ -279,6 +279,16 @@ test "wiggle is read as again is, and is only story inside a tale" {
   expect heard("east 2, wiggle, and pull") == "east 2, pull"
 }
 
+test "forward and redo are read as new is, and are only story inside a tale" {
+  word = each("forward", "redo", "Forward", "REDO")
+  for line in ["_", " _! ", "“_”"] { expect read(line.replace("_", word)) == :forward }
+  for line in ["_ 2", "_2", "_ two", "_ _", "She hops _", "_, under", "e2 _", "_ 2 east"] {
+    expect heard(line.replace("_", word)) == heard(line.replace("_", "new"))
+  }
+
+  expect heard("She runs {word}, west 2, south 4") == "west 2, south 4"
+}
+
 test "a tale reads back as it was told" (runs: List<(Heading, Hops)>) {
   tale = runs.map(((heading, hops)) => "{heading.name} {hops}, ").join("") + "pull"
   expect actions(tale) == tale
