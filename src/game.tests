@@ -1,6 +1,6 @@
 import random
 import ./fence { is_fenced_in }
-import ./helpers { doubts, spelled, vouches, wandered, warning, wiggle_warning }
+import ./helpers { doubts, spelled, vouches, wandered, warning, wiggle_warning, woven }
 import ./jones { jones }
 import ./meadow { Heading, Spot }
 import ./tangle { Level }
@@ -790,4 +790,62 @@ test "a rabbit that's put back on its rope asks again, and only goes on to the g
 
 test "the hops that a new direction takes off the rope aren't a back" {
   expect said(["e3 n w2 n e s", "over", "west", "forward"]) == no_hops
+}
+
+// The model keeps the hops that each back took, and lays them again.
+test "in any sitting, forward puts back what the last back took, and nothing else" (seed: u64) {
+  var rng = random.new(seed), game = Game.new(), taken = List<List<Hop>>()
+  for _ in 0..300 {
+    before = game
+    typed: Text = match rng.below(20) {
+      0 | 1 => "back"
+      2 => "back {1 + rng.below(12)}"
+      3..=6 => "forward"
+      7 => "flip {1 + rng.below(3)}"
+      8 if rng.below(10) == 0 => ["new", "wiggle", interrupted_tales[rng.below(4)]][rng.below(3)]
+      else => random_line(edit rng, game.outing.asking_at() is not none and rng.below(4) > 0)
+    }
+
+    story = game.reply(typed)
+    (start, path) = (hops_of(before.outing.meadow), hops_of(game.outing.meadow))
+    expect not story.any(line => vouches(line))
+    if typed == "forward" {
+      hops = taken.pop() else {
+        expect story[0] == no_hops and game == before
+        continue
+      }
+
+      expect story[0] == puts_back(hops.size.with_noun("hop", "hops"))
+      expect path == start + hops and game.held.is_empty()
+      expect (game.outing.asking_at() is not none) == (path.last() is some(:across(_)))
+    } else if typed.starts_with("back") {
+      if path.size < start.size { taken.push(copy start[path.size..]) }
+    } else if path.size > start.size or story.any(line => tells_of_another_rope(line)) {
+      taken.clear()
+    }
+  }
+}
+
+fn tells_of_another_rope(line: Str) -> Bool {
+  line.contains("fresh rope") or line.contains("just as it lay")
+}
+
+// Some of these ropes end partway across several strands.
+test "any backs, and then as many forwards, leave the rope just as it lay" (seed: u64) {
+  var rng = random.new(seed), game = Game.new()
+  meant = if rng.below(4) == 0 { woven(seed) } else { wandered(seed) }
+  for done, hop in hops_of(meant) {
+    if done + 1 < game.outing.meadow.rope.size { continue }
+    if game.outing.asking_at() is none { _ = game.reply(meant.rope[done + 1].heading.name) }
+    if hop is :across(level) { _ = game.reply(level.name) }
+
+    if rng.below(10) > 0 and game.outing.asking_at() is none { continue }
+
+    (before, backs) = (game.outing, 1 + rng.below(4))
+    for _ in 0..backs { _ = game.reply(["back", "back 2", "back 20"][rng.below(3)]) }
+    for _ in 0..backs { _ = game.reply("forward") }
+    expect game.outing == before
+  }
+
+  expect hops_of(game.outing.meadow)[..meant.rope.size - 1] == hops_of(meant)
 }

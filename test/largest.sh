@@ -1,6 +1,6 @@
 #!/bin/sh
 # Plays the built program at its largest: a rope woven through the whole meadow, long sittings of
-# pulls and of wiggles, very long lines, and bytes that aren't text.
+# pulls, of wiggles and of backs and forwards, very long lines, and bytes that aren't text.
 set -e
 
 # Five rows, and then nine columns across them, which make 45 crossings.
@@ -26,6 +26,18 @@ slowest="o o u o u o o u o o u o u o o u o u o u o o o o u u u o u u o u u u o u
 test "$(grep -c "WIGGLES it.$\|nothing to wiggle.$" wiggles.txt)" = 1001
 grep -q "^The strand on top at crossings" wiggles.txt
 grep -q "^Adventure 1001 took 121 hops, made 45 crossings" wiggles.txt
+
+# The whole rope is taken back a step at a time and put back, 50 times over. Its 121 hops take 76
+# backs, since the rabbit never stops on one of the 45 crossings.
+{
+  printf '%s\n%s\n' "$weave" "$answers"
+  awk 'BEGIN { for (i = 0; i < 50 * 160; i++) print i % 160 < 80 ? "back" : "forward" }'
+  echo pull
+} | timeout 30 "$PROGRAM" > forwards.txt
+test "$(grep -c "^The rabbit puts back" forwards.txt)" = 3800
+printf '%s\n%s\npull\n' "$weave" "$answers" | "$PROGRAM" > plain.txt
+test "$(sed -n '/^With 45 crossings/,$p' forwards.txt)" = "$(sed -n '/^With 45 crossings/,$p' plain.txt)"
+grep -q "^With 45 crossings" forwards.txt
 
 {
   awk 'BEGIN { for (i = 0; i < 200000; i++) printf "very "; print "far east 2" }'
