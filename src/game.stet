@@ -152,10 +152,29 @@ fn Game.go_back(edit self, count: words.Hops?, edit lines: List<Text>) {
 }
 
 fn Game.go_forward(edit self, edit lines: List<Text>) {
+  claim if (old @outing).before_backs.is_empty() {
+    identical(self, old self)
+  } else {
+    @held.is_empty()
+  }
+
   if not @outing.go_forward(edit lines) { return }
 
   @held.clear()
   @show(edit lines)
+}
+
+// Only here to be proved. A "back" that took no hop doesn't count, so "forward" would pass over it.
+pub fn forward_undoes_back(game: Game, count: words.Hops?) -> Bool {
+  claim result
+
+  var played = copy game, lines = List<Text>()
+  played.go_back(count, edit lines)
+  if played.outing.meadow == game.outing.meadow { return true }
+
+  played.go_forward(edit lines)
+  played.outing.meadow == game.outing.meadow
+    and played.outing.before_backs == game.outing.before_backs
 }
 
 fn Game.drop_question(edit self, edit lines: List<Text>) {

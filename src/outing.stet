@@ -11,10 +11,22 @@ pub type Outing {
   pub readonly meadow: Meadow,
   question: Question? = none,
   // The rope as it lay before each "back" that can still be undone, with the latest last.
-  before_backs: List<Meadow> = [],
+  pub readonly before_backs: List<Meadow> = [],
 }
   // A question is always about a strand that's right ahead, and can be crossed.
   claim if @question is some(asked) { @meadow.faces_strand(asked.heading) }
+
+  // Each "forward" only adds hops, so it can't undo a flip or bring back another rope.
+  claim every i, longer in @before_backs {
+    leads_on_to(@meadow, longer) and every j, shorter in @before_backs {
+      if i < j { leads_on_to(shorter, longer) }
+    }
+  }
+
+spec fn leads_on_to(shorter: Meadow, longer: Meadow) -> Bool {
+  shorter.rope.size < longer.rope.size
+    and every at, visit in shorter.rope { longer.rope[at] == visit }
+}
 
 pub fn Outing.new(take meadow: Meadow) -> Outing { Outing { meadow } }
 
@@ -54,6 +66,7 @@ pub fn Outing.run(edit self, heading: Heading, hops: Hops, edit lines: List<Text
 
   proved require @asking_at() is none
   claim is_grown_from(@meadow, old @meadow)
+  claim @before_backs == if @meadow.rope.size > before { [] } else { old @before_backs }
 
   // It never crosses the rope without asking.
   claim every at in before..@meadow.rope.size { not is_return(@meadow, at) }
@@ -102,6 +115,7 @@ fn Outing.scenery(self, hops: Size) -> Text {
 pub fn Outing.choose(edit self, level: Level, edit lines: List<Text>) -> Bool {
   spec before = (old @meadow).rope.size
   claim is_grown_from(@meadow, old @meadow)
+  claim @before_backs == if @meadow.rope.size > before { [] } else { old @before_backs }
 
   // It passes the spot that it asked about on the level that was chosen, and crosses nowhere else.
   claim if (old self).asking_at() is some(spot) {
@@ -193,6 +207,9 @@ fn Outing.retrace(edit self, hops: Hops, edit lines: List<Text>) {
 
 // While the rabbit is asking, a plain "back" only takes back the question.
 pub fn Outing.go_back(edit self, count: Hops?, edit lines: List<Text>) {
+  claim @before_backs
+    == if @meadow == old @meadow { old @before_backs } else { old @before_backs + [old @meadow] }
+
   before = @meadow
   if count is none and @question is not none {
     @think_again(edit lines)
@@ -205,6 +222,13 @@ pub fn Outing.go_back(edit self, count: Hops?, edit lines: List<Text>) {
 
 // Undoes the last "back", and drops any question. Returns false if there's none to undo.
 pub fn Outing.go_forward(edit self, edit lines: List<Text>) -> Bool {
+  claim result == not (old @before_backs).is_empty()
+  claim if result {
+    @before_backs + [@meadow] == old @before_backs and leads_on_to(old @meadow, @meadow)
+  } else {
+    identical(self, old self)
+  }
+
   meadow = @before_backs.pop() else {
     lines.push("There are no hops to put back. \"forward\" only undoes a \"back\".")
     return false
@@ -235,6 +259,15 @@ pub fn Outing.flip(edit self, number: Int, edit lines: List<Text>) -> Bool {
       and (@meadow.rope[at].level != visit.level)
         == (result
           and (at == crossings[number - 1].over_at or at == crossings[number - 1].under_at))
+  }
+
+  // The hops that "forward" can put back are as they were.
+  claim @before_backs.size == (old @before_backs).size
+  claim every i, longer in old @before_backs {
+    @before_backs[i].rope.size == longer.rope.size
+      and every at in @meadow.rope.size..longer.rope.size {
+        @before_backs[i].rope[at] == longer.rope[at]
+      }
   }
 
   crossing = @meadow.tangle().crossings.first_where(each => each.number == number) else {
