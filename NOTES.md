@@ -20,7 +20,7 @@
     told.
 11. A wiggle never changes the rope that I'm laying, its question, the tale that it holds, or the
     rope that `again` lays.
-12. `back` and then `forward` leaves my rope just as it lay.
+12. A `back` that takes a hop, and then `forward`, leaves my rope just as it lay.
 13. A `forward` with nothing to undo changes nothing.
 
 ## Other rules

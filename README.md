@@ -27,6 +27,15 @@ Now type `again`, `flip 2` and `pull`, each on its own line, and it all slips aw
 what the rabbit understands, and `ideas` has more paths to try. Nothing here is advice on tying a
 knot that has to hold.
 
+## Going back and forward
+`back 3` takes back three hops. If that was too many, `forward` (or `redo`) puts them back, with
+their crossings as you chose them:
+
+    The rabbit puts back 3 hops, paying out the rope.
+
+It takes no number. Each `forward` undoes one more `back`, the latest first, until the rabbit makes
+a new hop or gets another rope. A tale that the `back` dropped stays dropped.
+
 ## Wiggling
 A pull often stops where a real rope wouldn't. `e6 s3 w4 n5 o e8 s4 w4 u n5 o u, pull` leaves four
 crossings, but then `wiggle` frees them all:
@@ -60,8 +69,8 @@ A clause ends at a comma, a dash, a colon, a semicolon, the end of a sentence, "
 It can still misread a tale in other ways:
 - Other story that uses a key word counts, so "she picks up two carrots" runs north 2.
 - A word that it doesn't know is passed over.
-- `back`, `new`, `again` and `wiggle` only work on a line of their own, and are passed over inside a
-  tale.
+- `back`, `forward`, `new`, `again` and `wiggle` only work on a line of their own, and are passed
+  over inside a tale.
 
 ## What's proved
 These hold for every call that returns. That the program never panics is only tested.
@@ -80,6 +89,16 @@ These hold for every call that returns. That the program never panics is only te
 - A flip changes just the crossing with that number.
 - The list of crossings has each meeting once, and nothing else. They're numbered from 1 in the
   order made, and each has the hand that its strands have on the ground.
+
+**Going forward** (src/outing.stet, src/game.stet)
+- After a `back` that took a hop, `forward` leaves the rope just as it lay, with the same earlier
+  `back`s left to undo. A `back` that changed no rope isn't counted.
+- A `forward` only adds hops to the rope that's there, so it never undoes a flip. A flip changes
+  none of the hops that are waiting to be put back.
+- A `forward` with nothing to undo changes nothing, and after any other no tale is held.
+- A run or an answer forgets the `back`s just when it makes a hop. That a pull, `new` and `again`
+  forget them, and that no other command does, is only tested. So are reading the command, the
+  number that's printed and when the rabbit asks again.
 
 **Refusals and questions** (src/game.stet)
 - When a line is refused because the rabbit can't read it, doubts a word or can't pull yet for want
