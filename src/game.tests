@@ -736,7 +736,7 @@ test "a new hop or another rope makes the rabbit forget every back" {
 
 test "a line that makes no hop and gives no other rope forgets no back" {
   for line in [
-    "s1", "look", "forward 2", "She hops forward", "over", "not east", "flip 1", "again 2",
+    "s1", "look", "help", "forward 2", "She hops forward", "over", "not east", "flip 1", "again 2",
     "wiggle",
   ] {
     var game = after([slack_tale, "e4 n2", "back", line])
@@ -827,7 +827,7 @@ test "in any sitting, forward puts back what the last back took, and nothing els
 }
 
 fn tells_of_another_rope(line: Str) -> Bool {
-  line.contains("fresh rope") or line.contains("just as it lay")
+  line.contains("PULLS") or line.contains("is back at the tree") or line.contains("just as it lay")
 }
 
 // Some of these ropes end partway across several strands.
