@@ -79,11 +79,14 @@ These hold for every call that returns. That the program never panics is only te
 - The rope runs unbroken from the tree, and never lies along itself. Wherever it meets itself, both
   strands run straight and at right angles, and one is over and one is under.
 - A hop is allowed just when there's grass straight ahead, with nothing before it but single strands
-  that lie straight across the way. A refused hop changes nothing. The reason given is only tested.
+  that lie straight across the way. The reason given for refusing one is only tested.
+- A refused hop doesn't itself change the rope. But if the rabbit is partway across several strands,
+  a new direction first takes it back to the grass, even one that's then refused.
 - The rabbit only asks about a strand that it can cross. A run never crosses without an answer, an
   answer crosses that spot on the level chosen, and neither changes an earlier crossing.
 - A run makes the hops asked for, in the direction asked for, and only stops short where there's no
-  grass ahead. How far it goes on after an answer is only tested.
+  grass ahead. That it then asks about a strand that it can cross, and how far it goes on after the
+  answer, are only tested.
 - Going back removes the hops asked for, or all that there are, and as many more as it takes to end
   on grass, even during a question. What `back` does without a number is only tested.
 - A flip changes just the crossing with that number.
@@ -135,11 +138,12 @@ These hold for every call that returns. That the program never panics is only te
 
 **Comparisons** (src/alike.stet, src/journal.stet)
 - Two tangles are only found alike if their crossings match one for one, in order, level and hand:
-  as they lie, turned, in a mirror or with their ends joined, whichever is said. If no likeness is
-  found, none of those four fits.
-- Of what the other adventures' pulls and wiggles left, the one that's picked is the most alike,
-  then the lowest in number, then the pull before the wiggle. None is picked only if none is alike.
-  That it's the wiggle's own adventure that's left out, and the words, are only tested.
+  as they lie, turned, in a mirror or with their ends joined. The likeness that's found is a true
+  one, and if none is found, none of those four fits.
+- Of what the other adventures' pulls and wiggles left, the rabbit picks the one that it found most
+  alike, then the lowest in number, then the pull before the wiggle. If any is alike, it picks one.
+- The rest is only tested: that it finds the closest likeness when several fit, that each pull and
+  wiggle is remembered, that a wiggle isn't compared with its own adventure, and the words it says.
 
 The proofs stop at patterns of crossings. That a real rope can make those three moves, and that a
 pattern settles which tangle it is, are taken from knot theory.
