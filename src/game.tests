@@ -98,6 +98,20 @@ test "answers skip a crossing where the tale has already chosen" {
   expect crossings(after(["e3 n w2 n e", "over, south, under"])) == "o2 u1 o1 u2"
 }
 
+test "a choice at the start of a line doesn't overrule one that follows a run" {
+  for lines in [
+    "over over, e6 n2 w3 s4 e2 n3 under e4, pull",
+    "e6 n2 w3 s4\nover over, e2 n3 under e4, pull",
+  ] {
+    expect after(lines.lines()) == after(["e6 n2 w3 s4 over e2 n3 under e4 over, pull"])
+  }
+}
+
+test "a choice that no crossing is left for is reported after the tale" {
+  tale = "she ran east 4, north 2, west 2, south 4, dived under the rope and pulled"
+  expect said(["Over in the meadow, {tale}"]) == "{said([tale])}\n{said(["over"])}"
+}
+
 test "a run that ends on a strand goes on to the grass, and asks about each strand" {
   game = after(["e3 n w2 n e s", "over", "under"])
   expect crossings(game) == "o2 u1 o1 u2"
