@@ -369,6 +369,59 @@ test "each crossing gets the choice that was meant for it, wherever that was typ
   expect hops_of(game.outing.meadow) == hops_of(meant) and game.outing.asking_at() is none
 }
 
+type Run { heading: Heading, hops: Int = 0, levels: List<Level> = [] }
+
+// Cuts a rope that ends on grass into runs. Each may cross several strands, with grass between.
+fn runs_of(meadow: Meadow, edit rng: random.Rng) -> List<Run> {
+  var runs = List<Run>(), is_crossing = false
+  for done, hop in hops_of(meadow) {
+    heading = meadow.rope[done + 1].heading
+    if runs.last()?.heading != heading or (not is_crossing and rng.below(6) == 0) {
+      runs.push(Run { heading })
+    }
+
+    edit run = runs[runs.size - 1]
+    run.hops += 1
+    is_crossing = hop is :across(_)
+    if hop is :across(level) { run.levels.push(level) }
+  }
+
+  runs
+}
+
+// Each run's last choices follow it, and its first ones begin the line. The line may start at a
+// question, end at the hedge or have a choice too many.
+test "each crossing gets its choice, however a line shares them out" (seed: u64) {
+  var rng = random.new(seed), meant = if rng.below(4) == 0 { woven(seed) } else { wandered(seed) }
+  while meant.is_crossed(meant.rope.size - 1) { _ = meant.step_back() }
+
+  var game = Game.new(), leading = List<Text>(), tale = List<Text>()
+  runs = runs_of(meant, edit rng)
+  for at, run in runs {
+    is_last = at == runs.size - 1
+    length = if is_last and meant.ahead(run.heading) is :blocked(_) { 99 } else { run.hops }
+    (order, levels) = ("{run.heading.name} {length}", run.levels.map(level => "{level.name}"))
+    if leading.is_empty() and tale.is_empty() and rng.below(2) == 0 {
+      _ = game.reply(order)
+      leading = levels
+    } else {
+      spare = rng.below(levels.size + 1)
+      leading.extend(levels[..spare])
+      tale.push("{order} {levels[spare..].join(" ")}")
+    }
+
+    if not is_last and rng.below(8) > 0 { continue }
+
+    has_leftover = length == run.hops and rng.below(3) == 0
+    if has_leftover { leading.push(Level.all[rng.below(2)].name) }
+    story = game.reply((replace(edit leading, []) + replace(edit tale, [])).join(", "))
+    expect story.any(line => line.starts_with("There's no rope to go")) == has_leftover
+    expect game.outing.asking_at() is none
+  }
+
+  expect hops_of(game.outing.meadow) == hops_of(meant)
+}
+
 fn number_in(word: Str) -> Int { word.trim_suffix(".").to_int() else panic("not a number") }
 
 // Keeps the whole path, and that of each adventure, from the narration alone.
