@@ -33,6 +33,10 @@
 - A question holds the rest of the tale until it's answered. A new direction, `back`, `new`,
   `again` or a `forward` that puts back hops drops both. One line can answer several questions, and
   skips the crossings where the tale has chosen.
+- The choices that follow a run belong to that run. Those at the start of a line only fill the
+  crossings that are left spare, and one that's left over is reported after the tale.
+- Where one run crosses several strands, the choices that were typed first come first. So those at
+  the start of its line come before its own, and answers on a later line come after them.
 - A choice may come before its run only at the start of a line. Later in one, the rabbit says that
   there's no rope, and stops.
 - During a question, a tale whose first action is a pull is refused whole. That pull isn't carried

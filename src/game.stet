@@ -206,15 +206,14 @@ fn Game.tell(edit self, actions: [Action], edit lines: List<Text>) {
       break
     }
 
-    // Where the held tale makes its own choice, there's no question to answer.
+    // The choices that follow a run belong to it, and answers only fill the crossings that those
+    // leave spare. Whichever were typed first come first, so a held tale's go before any answer.
     is_in_held_tale = plan.size > actions.size - first_move
-    needs_answer = is_asking and not (is_in_held_tale and has_choice)
-    edit source = if plan.is_empty() or (needs_answer and not answers.is_empty()) {
-      answers
-    } else {
-      plan
-    }
-
+    takes_answer = is_asking
+      and not answers.is_empty()
+      and (not has_choice
+        or (not is_in_held_tale and @outing.crossings_left() > next_choices(plan)))
+    edit source = if plan.is_empty() or takes_answer { answers } else { plan }
     action = source.pop() else break
     if not @act(action, edit lines) {
       if not plan.is_empty() {
@@ -227,6 +226,12 @@ fn Game.tell(edit self, actions: [Action], edit lines: List<Text>) {
 
   // An empty meadow would only push the story of a pull off the screen.
   if @outing.meadow.rope.size > 1 { @show(edit lines) }
+}
+
+// How many choices in a row are on top of a stack of actions.
+fn next_choices(plan: [Action]) -> Int {
+  move = plan.find_last_where(action => action is not :choose(_)) else return plan.size
+  plan.size - 1 - move
 }
 
 // Returns false if the action couldn't be finished.

@@ -152,6 +152,17 @@ pub fn Outing.choose(edit self, level: Level, edit lines: List<Text>) -> Bool {
   @run(heading, max(hops - 1, 1), edit lines)
 }
 
+// How many strands the run has still to cross, counting the one that the rabbit is asking about.
+pub fn Outing.crossings_left(self) -> Int {
+  var trial = Outing { meadow: @meadow, question: @question }, unheard = List<Text>(), count = 0
+  while trial.question is not none {
+    _ = trial.choose(:over, edit unheard)
+    count += 1
+  }
+
+  count
+}
+
 // Drops the question. A rabbit that was partway across several strands goes back to the grass.
 pub fn Outing.think_again(edit self, edit lines: List<Text>) {
   claim @asking_at() is none
