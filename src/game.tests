@@ -171,6 +171,26 @@ test "during a question, hops are still counted back from where the rabbit stand
   expect hops_of(after(["e3 n w2 n e s", "over", "back 2"]).outing.meadow).size == 7
 }
 
+test "back up and go back take hops back" {
+  var game = after(["e9"])
+  for (line, reply) in [
+    ("back up 3", "backs up 3 hops"),
+    ("Go back two hops.", "backs up 2 hops"),
+    ("forward", "puts back 2 hops"),
+    ("undo 1 hop", "backs up 1 hop"),
+    ("back up", "backs up 1 hop"),
+    ("go back", "backs up 1 hop"),
+  ] {
+    expect game.reply(line)[0].starts_with("The rabbit {reply},")
+  }
+}
+
+test "start over is no answer to a question" {
+  lines = ["e4 n2 w2 s4 e3, pull", "Start over!"]
+  expect said(lines) == "The rabbit is back at the tree with a fresh rope."
+  expect after(lines) == Game.new()
+}
+
 test "a tale stops where it's blocked" {
   expect said(["north 9223372036854775807, east"]) == """
     The rabbit skips 3 hops north, through the thistles.
