@@ -527,6 +527,25 @@ test "in any sitting, the rabbit does as it's told, and tells where it went" (se
   }
 }
 
+test "in any sitting, each way of saying back or new does just what that does" (seed: u64) {
+  var rng = random.new(seed), game = Game.new()
+  for _ in 0..100 {
+    _ = game.reply(random_line(edit rng, game.outing.asking_at() is not none))
+
+    name = ["back", "undo", "back up", "go back", "Back UP", "“Go back”"][rng.below(6)]
+    count = ["1", "3", "40", "one", "twelve", "0", "zero", "-2"][rng.below(8)]
+    unit = ["", "hop", "hops", "hops!"][rng.below(4)]
+    (typed, meant): (Text, Text) = match rng.below(4) {
+      0 => (["start over", "Start over!"][rng.below(2)], "new")
+      1 => (name, "back")
+      else => ("{name} {count} {unit}", "back {count}")
+    }
+
+    var told = copy game, plain = copy game
+    expect told.reply(typed) == plain.reply(meant) and told == plain
+  }
+}
+
 // Each of these leaves the rabbit asking. The last has several strands side by side.
 const interrupted_tales: List<Text> = [
   "e4 n2 w2 s4",

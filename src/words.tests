@@ -289,6 +289,14 @@ test "forward and redo are read as new is, and are only story inside a tale" {
   expect heard("She runs {word}, west 2, south 4") == "west 2, south 4"
 }
 
+test "back up, go back and start over are only commands on a line of their own" {
+  expect heard("She has to go back, and runs west 2") == "west 2"
+  expect heard("east 2, back up 3") == "east 2, north 3"
+  expect heard("start over, east 2") == "over, east 2"
+  expect read("back up 3 hops east") is :tale(_)
+  expect read("go back hops") fails :no_action
+}
+
 test "a tale reads back as it was told" (runs: List<(Heading, Hops)>) {
   tale = runs.map(((heading, hops)) => "{heading.name} {hops}, ").join("") + "pull"
   expect actions(tale) == tale
