@@ -42,6 +42,8 @@
 - During a question, a tale whose first action is a pull is refused whole. That pull isn't carried
   out later.
 - A line that's refused whole shows no map, and any open question is asked again.
+- On a line of their own, `back up`, `go back` and `undo` mean `back`, and `start over` means `new`.
+  A number after any way of saying `back` may be followed by "hop" or "hops".
 - During a question, a plain `back` takes back only the question, and any hops onto the rope.
   With a number, it counts the hops from where the rabbit stands.
 - Each `forward` undoes one more `back`, the latest first, and says how many hops that really took.

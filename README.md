@@ -28,13 +28,14 @@ what the rabbit understands, and `ideas` has more paths to try. Nothing here is 
 knot that has to hold.
 
 ## Going back and forward
-`back 3` takes back three hops. If that was too many, `forward` (or `redo`) puts them back, with
-their crossings as you chose them:
+`back 3` takes back three hops, and so do `back up 3`, `go back three hops` and `undo 3`. If that
+was too many, `forward` (or `redo`) puts them back, with their crossings as you chose them:
 
     The rabbit puts back 3 hops, paying out the rope.
 
 It takes no number. Each `forward` undoes one more `back`, the latest first, until the rabbit makes
-a new hop or gets another rope. A tale that the `back` dropped stays dropped.
+a new hop or gets another rope. A tale that the `back` dropped stays dropped. `new` (or
+`start over`) begins again with a fresh rope.
 
 ## Wiggling
 A pull often stops where a real rope wouldn't. `e6 s3 w4 n5 o e8 s4 w4 u n5 o u, pull` leaves four

@@ -273,12 +273,28 @@ fn read_tale(line: Str) -> List<Action> {
   actions
 }
 
+// Returns none if the line is anything more than a way of saying "back", and how far.
+fn read_back(words: [Text]) -> Request? {
+  rest = match words {
+    ["back", "up", ..] | ["go", "back", ..] => words[2..]
+    ["back" | "undo", ..] => words[1..]
+    else => return none
+  }
+
+  match rest {
+    [] => :back(none)
+    [count] | [count, "hop" | "hops"] => :back(try hops_named(count))
+    else => none
+  }
+}
+
 pub fn read(typed: Str) -> Request {
   line = typed.lower_ascii()
-  match words_of(line) {
+  words = words_of(line)
+  if read_back(words) is some(back) { return back }
+
+  match words {
     [] | ["look"] | ["map"] => :look
-    ["back" | "undo"] => :back(none)
-    ["back" | "undo", count] if hops_named(count) is some(hops) => :back(hops)
     ["forward" | "redo"] => :forward
     ["flip", word] if word.to_int() is some(number) => :flip(number)
     ["flip", ..] => fail Puzzle.no_crossing
@@ -286,7 +302,7 @@ pub fn read(typed: Str) -> Request {
     ["again", word] if word.to_int() is some(number) => :again(number)
     ["wiggle"] => :wiggle(none)
     ["wiggle", word] if word.to_int() is some(number) => :wiggle(number)
-    ["new"] => :start_over
+    ["new"] | ["start", "over"] => :start_over
     ["adventures"] => :adventures
     ["ideas"] => :ideas
     ["help"] => :help
