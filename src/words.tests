@@ -134,6 +134,17 @@ test "a number in words is never lost where it may have counted hops" {
   expect read(line) fails :stray_number | :unclear_number
 }
 
+test heard {
+  "east 6, two leaps up, east 2, pull"          => doubts("two")
+  "east 6, she runs up twenty, east 2"          => doubts("twenty")
+  "east 3, then two more hops before she pulls" => doubts("two")
+  "She made a three-hop dash east"              => doubts("three-hop")
+  "east ３"                                     => doubts("３")
+  "She saw two foxes, and ran east 3"           => doubts("two")
+  "east 6, two leaps north"                     => heard("east twenty")
+  "One morning she ran east three"              => "east 3"
+}
+
 const lengths: List<(Text, Int)> = [
   ("one", 1),
   ("two", 2),
