@@ -72,6 +72,14 @@ test "a pull is refused during a question, and isn't carried out later" {
   expect game.reply("pull").any(line => line.starts_with("With 1 crossing behind it"))
 }
 
+test "a number in doubt is the last reason to refuse a line" {
+  for fault in ["carrots", "not west 1", "she tugs a weed", "west 0", "nrth 3", "pull"] {
+    expect said(["e4 n2 w2 s4", "She sees two foxes, {fault}"]) == said(["e4 n2 w2 s4", fault])
+  }
+
+  expect said(["e4 n2 w2 s4", "She sees two foxes, over"]) == "{doubts("two")}\n{question}"
+}
+
 test "a held tale still waits after a refusal" {
   var game = after(["e4 n2 w2 s4 e3"])
   expect game.reply("She tugs, and runs west 1") == [early_pull, question]
@@ -582,6 +590,7 @@ test "a line that's refused whole changes nothing, and any question is asked aga
       "under, east 0",
       "under, nrth 3",
       "under, east twenty",
+      "west 1, past two foxes",
       "under, pull, not east",
       "west 1, and she pulls up a carrot",
       "flip",

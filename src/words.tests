@@ -1,3 +1,4 @@
+import random
 import ./helpers { doubts }
 
 // Spells a tale's actions, such as "east 3, over".
@@ -175,6 +176,61 @@ test "a run has the length that it was given, however that's worded, or the line
         expect heard == "north 2, east {hops}, over"
       }
     }
+  }
+}
+
+// The tests keep their own lists, so that they notice if the rabbit forgets a number.
+const counting_words: List<Text> = [
+  "two", "three", "four", "five", "six", "seven", "eight", "nine", "ten", "eleven", "twelve",
+]
+
+const other_numbers: List<Text> = [
+  "zero", "twice", "thrice", "couple", "dozen", "thirteen", "fourteen", "fifteen", "sixteen",
+  "seventeen", "eighteen", "nineteen", "twenty", "thirty", "forty", "fifty", "sixty", "seventy",
+  "eighty", "ninety", "hundred", "thousand", "million", "twenty-one", "three-hop", "one-two",
+  "half-a-dozen", "two/three", "-two", "four‑hop", "two’s", "３", "１２", "½", "²", "٣", "Ⅳ", "③",
+  "e３",
+]
+
+const tale_words: List<Text> = [
+  "north", "east", "w", "up", "right", "left", "over", "pull", "she", "leaps", "hops", "more",
+  "to the", "go", "one", "before", ",", ".", "then",
+]
+
+test "in any tale, each number but one is a run's length, or the line is refused" (seed: u64) {
+  var rng = random.new(seed)
+  for _ in 0..50 {
+    var line = List.filled_by(1 + rng.below(6), _ => tale_words[rng.below(tale_words.size)])
+    var numbers = List<Text>(), at = 0
+    for _ in 0..=rng.below(2) {
+      hops = 2 + rng.below(counting_words.size)
+      other = other_numbers[rng.below(other_numbers.size)]
+      (word, meant) = match rng.below(3) {
+        0 => ("{hops}", "{hops}")
+        1 => (counting_words[hops - 2], "{hops}")
+        else => (other, other)
+      }
+
+      at += rng.below(line.size - at + 1)
+      line.insert(at, word)
+      at += 1
+      numbers.push(meant)
+    }
+
+    tale = actions(line.join(" ")) catch _ { continue }
+    heard_numbers = tale.split(',').filter_map(action => action.words().get(1))
+    expect heard_numbers.filter(hops => hops != "1").join(" ") == numbers.join(" ")
+  }
+}
+
+test "a number that's only story is in doubt, and is named as it was written" {
+  for number in counting_words + other_numbers {
+    expect heard("She saw “{number}” foxes, and ran east 3") == doubts(number)
+    expect heard("east 3. {number} foxes watch her go under, and six crows") == doubts(number)
+  }
+
+  for word in ["One", "one-eyed", "no-one", "one’s", "tent", "often", "network", "tenía"] {
+    expect heard("{word} fox watches her run east 3") == "east 3"
   }
 }
 
