@@ -22,6 +22,7 @@
     rope that `again` lays.
 12. A `back` that takes a hop, and then `forward`, leaves my rope just as it lay.
 13. A `forward` with nothing to undo changes nothing.
+14. A number in my tale, other than "one", is never passed over in silence.
 
 ## Other rules
 - The meadow is 12 spots by 7. The tree stands against the west hedge, so the rope can't circle it.
@@ -59,9 +60,10 @@
 - A line with a stray or bad number is refused whole.
 - A line is only refused for a word in doubt if nothing else is wrong with it. The refusal names the
   first such word in small letters, and without its number, so "not E3" names "e".
-- A run's length is in digits, or a word from "one" to "twelve". Any other number in words is story,
-  unless it may have been meant as a length. So "three leaps due east", "east twenty" and "east 3,
-  then two more hops" are refused, and so is "she ate two carrots and ran east".
+- A number in doubt is only named if no other word is in doubt, and the line isn't refused for a
+  pull that comes too early. The whole word that holds it is named, as in "three-hop".
+- A run's length is in digits, or a word from "one" to "twelve". "Three leaps due east", "east
+  twenty" and "east 3, then two more hops" are refused for their lengths, and not as words in doubt.
 - Quotes and other marks around a word don't count. A hyphen or a slash joins words into one.
 - "Northward" and "northwards" mean north, and likewise for south, east and west.
 - Up, down, left and right are the map's directions, and count only with a number or on their own.

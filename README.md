@@ -57,19 +57,25 @@ again. A series has **three slides at most**, so a tangle that resists a wiggle 
 undone. The adventure remembers what its wiggle left, and later ones are compared with that too.
 
 ## How a tale is read
-The rabbit goes by key words, and not by grammar. It refuses the whole line if a word that it would
-have obeyed is in doubt, which is in just these two cases:
+The rabbit goes by key words, and not by grammar. It refuses the whole line if a word is in doubt,
+which is in just these three cases:
 - A direction, a choice or a pull comes later in its clause than "not", "never", "cannot", "dont",
   "instead of", "rather than" or a word ending in "n't". So "don't pull yet" is refused.
 - A choice or a pull is followed by "a", "an", "the", "her", "his" or "its", directly or after "up"
   or "out", and no later word of its clause begins with "rope", "strand" or "trail". So "she pulls
   up a carrot" is refused, and "she dives under her own trail" isn't.
+- A number gives no run its length. That goes for a number word, alone or joined to others as in
+  "three-hop", and for a numeral that the rabbit can't read, such as "３" or "½". So "two leaps up"
+  is refused, and so is "she saw two foxes". Only "one" can be story, as in "One morning".
 
 A clause ends at a comma, a dash, a colon, a semicolon, the end of a sentence, "and" or "then".
 
 It can still misread a tale in other ways:
 - Other story that uses a key word counts, so "she picks up two carrots" runs north 2.
-- A word that it doesn't know is passed over.
+- A word that it doesn't know is passed over. The number words that it knows are "zero" to "twenty",
+  the tens, "hundred", "thousand", "million", "twice", "thrice", "couple" and "dozen". So "a few",
+  "half", "third" and "三" are only story.
+- A "one" that was meant as a length can be lost, as in "east 3, one leap up, east 2".
 - `back`, `forward`, `new`, `again` and `wiggle` only work on a line of their own, and are passed
   over inside a tale.
 

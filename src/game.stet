@@ -6,7 +6,7 @@ import ./outing { Outing, is_cut_back }
 import ./picture
 import ./report
 import ./wiggle { Wiggle }
-import ./words { Action, Puzzle }
+import ./words { Action, Puzzle, Tale }
 
 pub type Game {
   outing: Outing = Outing.new(Meadow.new()),
@@ -75,7 +75,7 @@ fn Game.obey(edit self, line: Str, edit lines: List<Text>) {
   claim if fails { identical(self, old self) and lines == old lines }
 
   match words.read(line) {
-    :tale(actions) => @tell(actions, edit lines)
+    :tale(tale) => @tell(tale, edit lines)
     :back(count) => @go_back(count, edit lines)
     :forward => @go_forward(edit lines)
     :flip(number) => if @outing.flip(number, edit lines) { @show(edit lines) }
@@ -184,11 +184,15 @@ fn Game.drop_question(edit self, edit lines: List<Text>) {
 
 // Answers at the start of a line let an interrupted tale go on, and are used as its questions come
 // up. A direction there means that the learner has changed plans, and a pull has come too soon.
-fn Game.tell(edit self, actions: [Action], edit lines: List<Text>) {
-  claim fails == ((old @outing).asking_at() is not none and actions is [:pull, ..])
+fn Game.tell(edit self, tale: Tale, edit lines: List<Text>) {
+  claim fails
+    == (tale.doubtful_number is not none
+      or ((old @outing).asking_at() is not none and tale.actions is [:pull, ..]))
   claim if fails { identical(self, old self) and lines == old lines }
 
+  actions = tale.actions
   if @outing.asking_at() is not none and actions is [:pull, ..] { fail Puzzle.early_pull }
+  if tale.doubtful_number is some(word) { fail Puzzle.doubtful_word(word) }
 
   first_move = actions.find_where(action => action is not :choose(_)) else actions.size
   if first_move == 0 { @drop_question(edit lines) }

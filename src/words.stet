@@ -8,8 +8,15 @@ pub type Hops = Int where it >= 1
 
 pub type Action = run(Heading, Hops) | choose(Level) | pull
 
+pub data Tale {
+  actions: List<Action>,
+  // The first number that gives no run its length. The tale mustn't be obeyed if it has one, but
+  // that's left to the game, since a pull that comes too early is the better reason to give.
+  doubtful_number: Text?,
+}
+
 pub type Request =
-  | tale(List<Action>)
+  | tale(Tale)
   | back(Hops?)
   | forward
   | flip(Int)
@@ -75,8 +82,20 @@ const hard_number_words: List<Text> = [
   "eighty", "ninety", "hundred", "thousand", "million",
 ]
 
-fn spells_number(word: Str) -> Bool {
-  word.split('-').all(part => number_words.has(part) or hard_number_words.has(part))
+fn is_number_word(word: Str) -> Bool { number_words.has(word) or hard_number_words.has(word) }
+
+fn spells_number(word: Str) -> Bool { word.split('-').all(is_number_word) }
+
+fn is_numeral(char: Char) -> Bool {
+  unicode.category(char) is :decimal_number | :letter_number | :other_number
+}
+
+// As in "two", "three-hop" or "½". Only "one" can be story, as in "one morning".
+fn may_be_length(word: Str) -> Bool {
+  word.chars.any(is_numeral)
+    or unicode
+      .split_where(word, char => not unicode.is_letter(char))
+      .any(part => part != "one" and is_number_word(part))
 }
 
 // Words that may come between a heading and its number.
@@ -169,6 +188,7 @@ fn first_in_doubt(words: [Text], orders: [Order]) -> Text? {
 type Clause {
   actions: List<Action> = [],
   doubtful_word: Text? = none,
+  doubtful_number: Text? = none,
   // It has a direction with no number, which is taken as one hop.
   has_bare_run: Bool = false,
   // The numbers in words that belong to no direction.
@@ -201,10 +221,11 @@ fn read_clause(written: [Text]) -> Clause {
       at += 1
     } else if has_digit(word) {
       fail Puzzle.stray_number
-    } else if spells_number(word) {
-      clause.spare_numbers.push(word)
     } else if action_named(word) is some(action) {
       orders.push(Order { action, at: place })
+    } else {
+      if spells_number(word) { clause.spare_numbers.push(word) }
+      if clause.doubtful_number is none and may_be_length(word) { clause.doubtful_number = word }
     }
   }
 
@@ -253,7 +274,7 @@ fn read_sentence(sentence: Str) -> List<Clause> {
   clauses
 }
 
-fn read_tale(line: Str) -> List<Action> {
+fn read_tale(line: Str) -> Tale {
   clauses = unicode.split_where(line, ends_sentence).flat_map(read_sentence)
 
   // In "three leaps due east", one hop would be a wrong guess. In "one day she ran east", it isn't.
@@ -270,7 +291,7 @@ fn read_tale(line: Str) -> List<Action> {
     if clause.doubtful_word is some(word) { fail Puzzle.doubtful_word(word) }
   }
 
-  actions
+  Tale { actions, doubtful_number: clauses.filter_map(clause => clause.doubtful_number).first() }
 }
 
 // Returns none if the line is anything more than a way of saying "back", and how far.

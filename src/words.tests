@@ -4,7 +4,9 @@ import ./helpers { doubts }
 // Spells a tale's actions, such as "east 3, over".
 fn actions(line: Str) -> Text {
   :tale(tale) = read(line) else return "not a tale"
-  tale
+  if tale.doubtful_number is some(word) { fail Puzzle.doubtful_word(word) }
+
+  tale.actions
     .map(action => match action {
       :run(heading, hops) => "{heading.name} {hops}"
       :choose(level) => "{level.name}"
@@ -27,10 +29,6 @@ test actions {
   "she pulls the rope east 3 and pulls"        => "east 3, pull"
   "Bramble’s U-turn took her east w/ the rope" => "east 1"
   "One morning she ran east"                   => "east 1"
-  "Two crows watch her run east 3 in three big hops" => "east 3"
-  "With two quick hops she's over"             => "over"
-  "One, two, three, pull!"                     => "pull"
-  "She blinks twice, and runs north two"       => "north 2"
   " Look. "                                    => "not a tale"
 }
 
@@ -142,6 +140,10 @@ test heard {
   "She made a three-hop dash east"              => doubts("three-hop")
   "east ３"                                     => doubts("３")
   "She saw two foxes, and ran east 3"           => doubts("two")
+  "Two crows watch her run east 3 in three big hops" => doubts("two")
+  "With two quick hops she's over"              => doubts("two")
+  "One, two, three, pull!"                      => doubts("two")
+  "She blinks twice, and runs north two"        => doubts("twice")
   "east 6, two leaps north"                     => heard("east twenty")
   "One morning she ran east three"              => "east 3"
 }
