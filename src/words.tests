@@ -55,6 +55,15 @@ test "a direction means the same with \"ward\" or \"wards\", wherever it stands"
   }
 }
 
+test "up north is one run" {
+  expect actions("east 6, two hops up north, west 3") == "east 6, north 2, west 3"
+  expect actions("go down south 2") == "south 2"
+  expect actions("She ran three hops right to the east") == "east 3"
+  expect actions("She hopped up 2 spots to the north") == "north 2"
+  expect actions("up 1 north 2") == "north 1, north 2"
+  expect actions("left west") == "west 1"
+}
+
 test "a list of up, down, left and right is all story or all hops" {
   ways = [("up", "north"), ("down", "south"), ("left", "west"), ("right", "east")]
   for link in [" and ", ", ", ", and ", " then ", ", then to the "] {
