@@ -64,8 +64,67 @@ test "up north is one run" {
   expect actions("left west") == "west 1"
 }
 
+const ways: List<(Text, Text)> = [
+  ("up", "north"),
+  ("down", "south"),
+  ("left", "west"),
+  ("right", "east"),
+]
+
+test "a way that's named twice is one run, wherever its length stands" {
+  for (side, way) in ways {
+    for compass in [way, way[..1], "{way}wards"] {
+      for little in ["", "hops", "to the", "more steps to the", "for", "by"] {
+        both = "{side} {little} {compass}"
+        for start in ["", "go", "she runs", "pull, e5 and"] {
+          heard_before = if start.starts_with("pull") { "pull, east 5, " } else { "" }
+          expect actions("{start} {both}, over") == "{heard_before}{way} 1, over"
+          for run in [
+            "_ {little} {both}",
+            "{side} _ {little} {compass}",
+            "{side} {little} _ {compass}",
+            "{both} {little} _",
+          ] {
+            for (length, hops) in [("one", 1), ("two", 2), ("7", 7)] {
+              expect actions("{start} {run.replace("_", length)} over")
+                == "{heard_before}{way} {hops}, over"
+            }
+          }
+        }
+      }
+    }
+  }
+}
+
+test "any other two directions are still two runs" {
+  for (side, way) in ways {
+    for line in ["{side} 2 {way} 3", "2 {side} 3 {way}", "2 {side} {way} 3", "{side} 2 3 {way}"] {
+      expect actions(line) == "{way} 2, {way} 3"
+    }
+
+    expect actions("{side} 2 {way} one") == "{way} 2, {way} 1"
+    for between in [",", ".", "and", "then", "quickly", "go", side, way] {
+      expect actions("{side} 2 {between} {way}") == "{way} 2, {way} 1"
+    }
+
+    for line in ["{way} 2 {side}", "{way} 2 {way}", "{side} 2 {side}"] {
+      expect actions(line) == "{way} 2, {way} 1"
+    }
+
+    expect actions("{side} 2 over {way}") == "{way} 2, over, {way} 1"
+    for (_, other) in ways {
+      if other != way { expect actions("{side} 2 {other}") == "{way} 2, {other} 1" }
+    }
+  }
+}
+
+test "a refusal is worded the same when a way is named twice" {
+  expect heard("not up 2 north") == doubts("up")
+  expect heard("not up north 2") == doubts("north")
+  expect read("up 2 north, past two foxes") fails :unclear_number
+}
+
 test "a list of up, down, left and right is all story or all hops" {
-  ways = [("up", "north"), ("down", "south"), ("left", "west"), ("right", "east")]
   for link in [" and ", ", ", ", and ", " then ", ", then to the "] {
     for (first, first_heading) in ways {
       for (second, second_heading) in ways {
