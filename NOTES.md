@@ -68,6 +68,9 @@
 - "Northward" and "northwards" mean north, and likewise for south, east and west.
 - Up, down, left and right are the map's directions, and count only with a number or on their own.
   One that only goes on with a phrase of story, as in "she looks left and right", is story too.
+- Up, down, left or right, followed by the compass word for the same way, is one run unless each has
+  its own length. Only a length and the little words that may stand beside one can come between
+  them: "hop(s)", "step(s)", "spot(s)", "times", "more", "for", "by", "to" and "the".
 - "Pull" is only story if a run follows it in the same clause, as in "she pulls the rope east".
 - Crossings are numbered in the order that they were made, and keep their numbers through a pull.
 - A pull tries only loops and overlaps. A tangle that needs a strand slid past a crossing stays

@@ -70,6 +70,8 @@ which is in just these three cases:
 
 A clause ends at a comma, a dash, a colon, a semicolon, the end of a sentence, "and" or "then".
 
+"Two hops up north" and "up 2 spots to the north" are each one run, but "up 1 north 2" is two.
+
 It can still misread a tale in other ways:
 - Other story that uses a key word counts, so "she picks up two carrots" runs north 2.
 - A word that it doesn't know is passed over. The number words that it knows are "zero" to "twenty",

@@ -146,7 +146,37 @@ fn words_of(clause: Str) -> List<Text> {
 }
 
 // An action, and the position in its clause of the word that names it.
-data Order { action: Action, at: Size }
+data Order {
+  action: Action,
+  at: Size,
+  // It's a direction with no number.
+  is_bare: Bool = false,
+}
+
+// As in "two hops up north" or "up 2 spots to the north".
+fn are_one_run(words: [Text], first: Order, second: Order) -> Bool {
+  is_ambiguous(words[first.at])
+    and not is_ambiguous(words[second.at])
+    and heading_named(words[first.at]) == heading_named(words[second.at])
+    and (first.is_bare or second.is_bare)
+    and words[first.at + 1..second.at].all(
+      word => is_padding(word) or has_digit(word) or spells_number(word)
+    )
+}
+
+// Where two orders name one run, keeps the one that has its length.
+fn without_repeats(words: [Text], orders: [Order]) -> List<Order> {
+  var kept = List<Order>()
+  for order in orders {
+    if kept.last() is some(previous) and are_one_run(words, previous, order) {
+      if not order.is_bare { kept[kept.size - 1] = order }
+    } else {
+      kept.push(order)
+    }
+  }
+
+  kept
+}
 
 fn is_denial(words: [Text], at: Size) -> Bool {
   match words[at..] {
@@ -189,7 +219,7 @@ type Clause {
   actions: List<Action> = [],
   doubtful_word: Text? = none,
   doubtful_number: Text? = none,
-  // It has a direction with no number, which is taken as one hop.
+  // It has a direction with no number, which is one hop unless it repeats another.
   has_bare_run: Bool = false,
   // The numbers in words that belong to no direction.
   spare_numbers: List<Text> = [],
@@ -211,7 +241,7 @@ fn read_clause(written: [Text]) -> Clause {
         orders.push(Order { action: :run(heading, hops), at: place })
         at += 1
       } else if not is_ambiguous(word) or is_only_directions {
-        orders.push(Order { action: :run(heading, 1), at: place })
+        orders.push(Order { action: :run(heading, 1), at: place, is_bare: true })
         clause.has_bare_run = true
       } else {
         clause.ends_in_story_heading = at == words.size
@@ -238,7 +268,7 @@ fn read_clause(written: [Text]) -> Clause {
     orders.retain(order => order.action is not :pull or order.at > last_run.at)
   }
 
-  clause.actions = orders.map(order => order.action)
+  clause.actions = without_repeats(written, orders).map(order => order.action)
   clause.doubtful_word = first_in_doubt(written, orders)
   clause
 }
