@@ -221,6 +221,21 @@ test "a hop that's refused gives the reason, and leaves the rope as it was" {
   expect after([tale, hop]).outing == after([tale]).outing
 }
 
+test "a hop that's refused during a question leaves the crossing, the question and the tale" {
+  refusal = "The rabbit can't go on north: the rope would lie along itself.\n{question}"
+  tale = "e4 n1 w3 n2 e1 s5 e2"
+  expect replied([tale, "over", "north"]) == refusal
+  expect replied([tale, "over", "north", "under"]) == replied([tale, "over", "under"])
+
+  curl = "e4 n2 w2 s4 e3, pull"
+  expect replied([curl, "Up and over!"]) == refusal
+  expect replied([curl, "Up and over!", "under"]) == replied([curl, "under"])
+  expect said([curl, "west 1"]) == """
+    The rabbit thinks better of crossing there.
+    The rabbit bounds 1 hop west, through the thistles.
+    """
+}
+
 test "each loop and overlap is narrated as it slips away" {
   story = said(["e8 n2 w3 s4 over w2 n3 over e3 over s3 under, pull"])
   expect story.ends_with("""
