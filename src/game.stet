@@ -190,6 +190,16 @@ fn Game.tell(edit self, tale: Tale, edit lines: List<Text>) {
       or ((old @outing).asking_at() is not none and tale.actions is [:pull, ..]))
   claim if fails { identical(self, old self) and lines == old lines }
 
+  // During a question, a hop that can't be made from the last grass costs the learner nothing.
+  spec before = (old @outing).meadow
+  claim if (old @outing).asking_at() is not none and tale.actions is [:run(heading, _), ..] {
+    every grass: Meadow {
+      if is_cut_back(grass, before, before.rope.size) and not grass.can_hop(heading) {
+        identical(self, old self)
+      }
+    }
+  }
+
   actions = tale.actions
   if @outing.asking_at() is not none and actions is [:pull, ..] { fail Puzzle.early_pull }
   if tale.doubtful_number is some(word) { fail Puzzle.doubtful_word(word) }

@@ -597,6 +597,32 @@ test "a pull never skips a crossing that the rabbit is asking about" (seed: u64)
   }
 }
 
+// A plain "back" drops the question, and shows what the direction would do from the grass.
+test "at any question, a new direction either sets off or changes nothing" (seed: u64) {
+  var rng = random.new(seed), game = Game.new()
+  meant = if rng.below(8) == 0 { woven(seed) } else { wandered(seed) }
+  runs = runs_of(meant, edit rng)
+  asked = game.reply(runs.map(run => "{run.heading.name} {run.hops}, ").join("") + "pull")
+  var last_line = asked[asked.size - 1]
+  while game.outing.asking_at() is not none {
+    for heading in Heading.all {
+      typed = "{heading.name} {1 + rng.below(4)}{["", ", over", ", east 2"][rng.below(3)]}"
+      var turned = copy game, plain = copy game
+      dropped = plain.reply("back")[0]
+      (story, from_grass) = (turned.reply(typed), plain.reply(typed))
+      if from_grass[0].starts_with("The rabbit can't go on") {
+        expect story == [from_grass[0], last_line] and turned == game
+      } else {
+        expect story == [dropped] + from_grass
+        expect turned.outing.meadow == plain.outing.meadow and turned.held == plain.held
+      }
+    }
+
+    answered = game.reply(Level.all[rng.below(2)].name)
+    last_line = answered[answered.size - 1]
+  }
+}
+
 test "a line that's refused whole changes nothing, and any question is asked again" {
   for tale in interrupted_tales + ["e4 n2 w2 s4 over"] {
     before = after(["e2 pull", tale])

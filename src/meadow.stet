@@ -130,7 +130,7 @@ spec fn Meadow.can_land(self, heading: Heading, landing: Spot) -> Bool {
 }
 
 // The whole rule for which hops are allowed.
-spec fn Meadow.can_hop(self, heading: Heading) -> Bool {
+pub spec fn Meadow.can_hop(self, heading: Heading) -> Bool {
   any landing: Spot { @can_land(heading, landing) }
 }
 
