@@ -11,7 +11,8 @@
 3. Every crossing that slips away is narrated, and no simple loop or overlap is left behind.
 4. A tangle that resists is never called a safe or proven knot.
 5. The rabbit never says that two tangles are alike when they aren't.
-6. A hop that can't be made leaves my rope as it was, and I can always take a hop back.
+6. A hop that can't be made leaves my rope as it was, even during a question, and I can always take
+   a hop back.
 7. A line that's refused whole changes nothing: not my rope, the question, the tale that it holds or
    my adventures.
 8. A pull never skips a crossing that the rabbit is asking me about.
@@ -31,9 +32,9 @@
 - A run that's blocked keeps the hops that it made, and drops the rest of its line.
 - A rabbit that's fenced in by its rope can't pull, since the outcome would depend on how its end
   got out.
-- A question holds the rest of the tale until it's answered. A new direction, `back`, `new`,
-  `again` or a `forward` that puts back hops drops both. One line can answer several questions, and
-  skips the crossings where the tale has chosen.
+- A question holds the rest of the tale until it's answered. A new direction that isn't refused,
+  `back`, `new`, `again` or a `forward` that puts back hops drops both. One line can answer several
+  questions, and skips the crossings where the tale has chosen.
 - The choices that follow a run belong to that run. Those at the start of a line only fill the
   crossings that are left spare, and one that's left over is reported after the tale.
 - Where one run crosses several strands, the choices that were typed first come first. So those at
@@ -42,6 +43,9 @@
   there's no rope, and stops.
 - During a question, a tale whose first action is a pull is refused whole. That pull isn't carried
   out later.
+- During a question, a new direction starts from the last grass. If a line begins with one that's
+  blocked there before its first hop, it's refused whole, and the rabbit only says why it can't go
+  on. A word in doubt is named ahead of that, since the direction may have been misread.
 - A line that's refused whole shows no map, and any open question is asked again.
 - On a line of their own, `back up`, `go back` and `undo` mean `back`, and `start over` means `new`.
   A number after any way of saying `back` may be followed by "hop" or "hops".
@@ -58,8 +62,8 @@
 - A `forward` with nothing to undo shows no map, and any open question is asked again.
 - `new` and `again` act at once, and can't be undone.
 - A line with a stray or bad number is refused whole.
-- A line is only refused for a word in doubt if nothing else is wrong with it. The refusal names the
-  first such word in small letters, and without its number, so "not E3" names "e".
+- A line is only refused for a word in doubt if nothing else is wrong with its wording. The refusal
+  names the first such word in small letters, and without its number, so "not E3" names "e".
 - A number in doubt is only named if no other word is in doubt, and the line isn't refused for a
   pull that comes too early. The whole word that holds it is named, as in "three-hop".
 - A run's length is in digits, or a word from "one" to "twelve". "Three leaps due east", "east

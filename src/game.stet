@@ -183,16 +183,24 @@ fn Game.drop_question(edit self, edit lines: List<Text>) {
 }
 
 // Answers at the start of a line let an interrupted tale go on, and are used as its questions come
-// up. A direction there means that the learner has changed plans, and a pull has come too soon.
+// up. A direction there means that the learner has changed plans, unless it's blocked at once, and
+// a pull has come too soon.
 fn Game.tell(edit self, tale: Tale, edit lines: List<Text>) {
+  spec before = (old @outing).meadow
+  spec was_asking = (old @outing).asking_at() is not none
+
   claim fails
     == (tale.doubtful_number is not none
-      or ((old @outing).asking_at() is not none and tale.actions is [:pull, ..]))
+      or (was_asking and match tale.actions {
+        [:pull, ..] => true
+        [:run(heading, _), ..] => (old @outing).obstacle(heading) is not none
+        else => false
+      }))
+
   claim if fails { identical(self, old self) and lines == old lines }
 
   // During a question, a hop that can't be made from the last grass costs the learner nothing.
-  spec before = (old @outing).meadow
-  claim if (old @outing).asking_at() is not none and tale.actions is [:run(heading, _), ..] {
+  claim if was_asking and tale.actions is [:run(heading, _), ..] {
     every grass: Meadow {
       if is_cut_back(grass, before, before.rope.size) and not grass.can_hop(heading) {
         identical(self, old self)
@@ -201,8 +209,14 @@ fn Game.tell(edit self, tale: Tale, edit lines: List<Text>) {
   }
 
   actions = tale.actions
-  if @outing.asking_at() is not none and actions is [:pull, ..] { fail Puzzle.early_pull }
+  has_question = @outing.asking_at() is not none
+  if has_question and actions is [:pull, ..] { fail Puzzle.early_pull }
   if tale.doubtful_number is some(word) { fail Puzzle.doubtful_word(word) }
+  if has_question
+      and actions is [:run(heading, _), ..]
+      and @outing.obstacle(heading) is some(obstacle) {
+    fail Puzzle.blocked(heading, obstacle)
+  }
 
   first_move = actions.find_where(action => action is not :choose(_)) else actions.size
   if first_move == 0 { @drop_question(edit lines) }

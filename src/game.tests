@@ -945,7 +945,10 @@ test "a rabbit that's put back on its rope asks again, and only goes on to the g
 }
 
 test "the hops that a new direction takes off the rope aren't a back" {
-  expect said(["e3 n w2 n e s", "over", "west", "forward"]) == no_hops
+  expect said(["e3 n w2 n e s", "over", "east", "forward"]) == no_hops
+
+  // This one asks before its first hop, so it wouldn't make the rabbit forget a back.
+  expect said(["e3 n w2 n e s", "over", "south", "forward"]) == "{no_hops}\n{question}"
 }
 
 // The model keeps the hops that each back took, and lays them again.

@@ -2,7 +2,7 @@
 import ./meadow { Heading, Meadow, Obstacle, Spot }
 import ./picture { patch_at }
 import ./tangle { Level }
-import ./words { Hops }
+import ./words { Hops, cant_go_on }
 
 // The rabbit has met its rope, with this much of its run still to go.
 data Question { heading: Heading, hops: Hops }
@@ -32,13 +32,6 @@ pub fn Outing.new(take meadow: Meadow) -> Outing { Outing { meadow } }
 
 // The spot where the rabbit has to be told over or under, if it's waiting for that.
 pub fn Outing.asking_at(self) -> Spot? { @meadow.rabbit().next((try @question).heading) }
-
-table excuse(obstacle: Obstacle) -> Str {
-  :hedge     => "the hedge leaves no room"
-  :tree      => "the tree is in the way"
-  :own_trail => "the rope would lie along itself"
-  :bend      => "the rope bends there, and it can only be crossed where it lies straight"
-}
 
 const gaits: List<Text> = ["scampers", "bounds", "lollops", "darts", "skips"]
 
@@ -97,7 +90,7 @@ pub fn Outing.run(edit self, heading: Heading, hops: Hops, edit lines: List<Text
 
   left = Hops.of(hops - done) else return true
   if @meadow.ahead(heading) is :blocked(obstacle) {
-    lines.push("The rabbit can't go on {heading.name}: {excuse(obstacle)}.")
+    lines.push(cant_go_on(heading, obstacle))
     return false
   }
 
@@ -191,6 +184,17 @@ fn Outing.step_off_rope(edit self) {
 
     _ = @meadow.step_back()
   }
+}
+
+// What would stop a new run before its first hop, once the rabbit had gone back to the grass.
+pub fn Outing.obstacle(self, heading: Heading) -> Obstacle? {
+  claim every grass: Meadow {
+    if is_cut_back(grass, @meadow, @meadow.rope.size) { (result is none) == grass.can_hop(heading) }
+  }
+
+  var trial = Outing.new(@meadow)
+  trial.step_off_rope()
+  if trial.meadow.ahead(heading) is :blocked(obstacle) { obstacle } else { none }
 }
 
 // Drops any question, and retraces the last hops, and as many more as it takes to end on grass.

@@ -1,7 +1,7 @@
 // Reads a line that the learner typed. Words that mean nothing here are the story's own, and are
 // passed over.
 import unicode
-import ./meadow { Heading }
+import ./meadow { Heading, Obstacle }
 import ./tangle { Level }
 
 pub type Hops = Int where it >= 1
@@ -38,6 +38,7 @@ pub type Puzzle =
   | no_crossing
   | doubtful_word(Text)
   | early_pull
+  | blocked(Heading, Obstacle)
 
 pub fn Puzzle.message(self) -> Text {
   match self {
@@ -50,7 +51,19 @@ pub fn Puzzle.message(self) -> Text {
     :no_crossing => "Name one crossing by its number on the map, as in \"flip 2\"."
     :doubtful_word(word) => "The rabbit isn't sure that you mean \"{word}\". Say it more plainly."
     :early_pull => "The rabbit can't pull until it knows how to cross."
+    :blocked(heading, obstacle) => cant_go_on(heading, obstacle)
   }
+}
+
+table excuse(obstacle: Obstacle) -> Str {
+  :hedge     => "the hedge leaves no room"
+  :tree      => "the tree is in the way"
+  :own_trail => "the rope would lie along itself"
+  :bend      => "the rope bends there, and it can only be crossed where it lies straight"
+}
+
+pub fn cant_go_on(heading: Heading, obstacle: Obstacle) -> Text {
+  "The rabbit can't go on {heading.name}: {excuse(obstacle)}."
 }
 
 table heading_named(word: Str) -> Heading? {
