@@ -1,5 +1,6 @@
 // Reads a line that the learner typed. Words that mean nothing here are the story's own, and are
 // passed over.
+import printf
 import unicode
 import ./meadow { Heading, Obstacle }
 import ./tangle { Level }
@@ -49,7 +50,10 @@ pub fn Puzzle.message(self) -> Text {
       "That many hops, but which way? Put the number beside north, south, east or west."
     :unclear_number => "The rabbit isn't sure how far to go. Put a number in digits beside each direction, as in \"east 3\"."
     :no_crossing => "Name one crossing by its number on the map, as in \"flip 2\"."
-    :doubtful_word(word) => "The rabbit isn't sure that you mean \"{word}\". Say it more plainly."
+    :doubtful_word(word) => {
+      shown = printf.replace_control_chars(word)
+      "The rabbit isn't sure that you mean \"{shown}\". Say it more plainly."
+    }
     :early_pull => "The rabbit can't pull until it knows how to cross."
     :blocked(heading, obstacle) => cant_go_on(heading, obstacle)
   }

@@ -304,6 +304,10 @@ test "a number that's only story is in doubt, and is named as it was written" {
   }
 }
 
+test "a word in doubt can't send the terminal a command" {
+  expect heard("east 3, two-\u{1b}c") == doubts("two-\u{fffd}c")
+}
+
 // The tale's actions, or the reason that it's refused.
 fn heard(line: Str) -> Text {
   actions(line) catch puzzle { puzzle.message() }
