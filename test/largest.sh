@@ -51,3 +51,26 @@ grep -q "Nothing held" odd.txt
 awk 'BEGIN { for (i = 0; i < 200000; i++) printf "over the "; print "rope not under" }' \
   | "$PROGRAM" > doubt.txt
 grep -q 'sure that you mean "under"' doubt.txt
+
+# A long line of ways that are named twice, and then a number in doubt at the end of a long word.
+awk 'BEGIN {
+  for (i = 0; i < 200000; i++) printf "up 2 hops to the north "; print ""
+  for (i = 0; i < 200000; i++) printf "very-"; print "two east 3"
+}' | timeout 30 "$PROGRAM" > numbers.txt
+test "$(grep -c "^The rabbit .* hops\{0,1\} north, " numbers.txt)" = 2
+grep -q 'very-two"' numbers.txt
+
+# Each of 300 ropes has 45 crossings. The line starts with 36 choices for each, and a column's own
+# choice goes to the last of its five strands.
+awk 'BEGIN {
+  for (i = 0; i < 300 * 36; i++) printf "over "
+  for (i = 0; i < 300; i++) {
+    printf "n2 e11 s w10 s e10 s w10 s e10 s w n6 u "
+    for (j = 0; j < 4; j++) printf "w s6 u w n6 u "
+    printf "pull, "
+  }
+  print ""
+}' | timeout 30 "$PROGRAM" > shared.txt
+test "$(grep -c "^With 45 crossings" shared.txt)" = 300
+test "$(grep -c "UNDER .* crossing [0-9]*[05]\.$" shared.txt)" = 2700
+test "$(grep -c "OVER .* crossing" shared.txt)" = 10800
