@@ -1,9 +1,9 @@
 # Notes
 
 ## Open questions
-- Should `forward` bring back the question that a `back` dropped? The ticket doesn't say. For now it
-  puts back hops alone, and only asks again if they leave the rabbit on its rope, partway across
-  several strands. The rest of the run and of the tale stay dropped either way, by rule 9.
+- When a held tale's run crosses several strands and has a choice of its own, should a later line's
+  answers come before that choice, as those on its own line do? For now they come after it, so the
+  rope is the same whether the answers are given on one line or one at a time.
 
 ## What must always hold
 1. Wherever my rope meets itself, exactly one strand is over and one is under, the way I chose.
@@ -57,6 +57,7 @@
   another rope. Nothing else forgets them, not even a run that's blocked or asks before its first
   hop, or a pull that can't be made.
 - A crossing that's flipped after a `back` stays flipped after the `forward`.
+- `forward` puts back hops alone, and doesn't bring back the question that a `back` dropped.
 - If `forward` leaves the rabbit on its rope, it asks about the next strand, and after the answers
   only goes as far as the grass.
 - A `forward` with nothing to undo shows no map, and any open question is asked again.

@@ -34,8 +34,10 @@ was too many, `forward` (or `redo`) puts them back, with their crossings as you 
     The rabbit puts back 3 hops, paying out the rope.
 
 It takes no number. Each `forward` undoes one more `back`, the latest first, until the rabbit makes
-a new hop or gets another rope. A tale that the `back` dropped stays dropped. `new` (or
-`start over`) begins again with a fresh rope.
+a new hop or gets another rope. A question or a tale that the `back` dropped stays dropped.
+
+`new` (or `start over`) takes a fresh rope. It throws away the one that's being laid, as `again`
+does, and `forward` can't bring that back.
 
 ## Wiggling
 A pull often stops where a real rope wouldn't. `e6 s3 w4 n5 o e8 s4 w4 u n5 o u, pull` leaves four
@@ -55,6 +57,7 @@ crossings, but then `wiggle` frees them all:
 looks for the shortest series of slides after which a loop or an overlap can slip, pulls, and looks
 again. A series has **three slides at most**, so a tangle that resists a wiggle may still come
 undone. The adventure remembers what its wiggle left, and later ones are compared with that too.
+Even after a wiggle, an overhand may keep a spare crossing, and so go unnamed.
 
 ## How a tale is read
 The rabbit goes by key words, and not by grammar. It refuses the whole line if a word is in doubt,
@@ -68,18 +71,34 @@ which is in just these three cases:
   "three-hop", and for a numeral that the rabbit can't read, such as "３" or "½". So "two leaps up"
   is refused, and so is "she saw two foxes". Only "one" can be story, as in "One morning".
 
-A clause ends at a comma, a dash, a colon, a semicolon, the end of a sentence, "and" or "then".
+A clause ends at a comma, a dash, a colon, a semicolon, the end of a sentence, "and" or "then". A
+dash is "—", "–" or "--". **A lone hyphen isn't a dash,** so `east 3 - pull - north 2` is one
+clause, and doesn't pull.
+
+The choices that follow a run belong to that run. Any at the start of the line fill the crossings
+that those leave spare, and come first where one run crosses several strands, as in
+`over, south, under`.
+
+During a question, a line that begins with a direction drops the question and the rest of its tale.
+But if that direction is blocked before its first hop, the line is refused, and the rabbit asks
+again.
 
 "Two hops up north" and "up 2 spots to the north" are each one run, but "up 1 north 2" is two.
 
 It can still misread a tale in other ways:
-- Other story that uses a key word counts, so "she picks up two carrots" runs north 2.
+- Other story that uses a key word counts, so "she picks up two carrots" runs north 2, and "without
+  going north", "i.e." and "Right, pull!" each make a hop. Asking "over or under?" goes over, and
+  "what does pull do?" pulls.
+- A pull that has a run later in its clause is only story, so `e3 pull n2` needs commas to pull.
+- An answer that begins with a direction, such as "down and under", is a new direction.
 - A word that it doesn't know is passed over. The number words that it knows are "zero" to "twenty",
   the tens, "hundred", "thousand", "million", "twice", "thrice", "couple" and "dozen". So "a few",
   "half", "third" and "三" are only story.
 - A "one" that was meant as a length can be lost, as in "east 3, one leap up, east 2".
-- `back`, `forward`, `new`, `again` and `wiggle` only work on a line of their own, and are passed
-  over inside a tale.
+- `back`, `forward`, `new`, `again`, `flip` and `wiggle` only work on a line of their own, and are
+  passed over inside a tale. So `undo east 3` runs east. With any more words, `back up` and
+  `start over` are tales too, so `back up 3 steps` runs north and `start over please` goes over.
+- The point in `back .5` is passed over, so that takes back five hops.
 
 ## What's proved
 These hold for every call that returns. That the program never panics is only tested.
@@ -89,8 +108,7 @@ These hold for every call that returns. That the program never panics is only te
   strands run straight and at right angles, and one is over and one is under.
 - A hop is allowed just when there's grass straight ahead, with nothing before it but single strands
   that lie straight across the way. The reason given for refusing one is only tested.
-- A refused hop doesn't itself change the rope. But if the rabbit is partway across several strands,
-  a new direction first takes it back to the grass, even one that's then refused.
+- A refused hop doesn't change the rope.
 - The rabbit only asks about a strand that it can cross. A run never crosses without an answer, an
   answer crosses that spot on the level chosen, and neither changes an earlier crossing.
 - A run makes the hops asked for, in the direction asked for, and only stops short where there's no
@@ -116,6 +134,9 @@ These hold for every call that returns. That the program never panics is only te
 - When a line is refused because the rabbit can't read it, doubts a word or can't pull yet for want
   of an answer, nothing changes: not the rope, the question, the tale that it holds or the
   adventures. Which lines it can't read, and which words it doubts, are only tested.
+- During a question, if a line begins with a direction in which no hop can be made from the last
+  grass, nothing changes either. No other direction has its line refused as blocked.
+- A tale in which the rabbit has found a number in doubt is refused. Finding it is only tested.
 - The rabbit never pulls while a question is open, and refuses a tale that begins with a pull then.
   That a later pull in a tale waits for its answers is only tested.
 - No tale is held once there's no question. That `back`, `new`, `again` and a new direction end the
@@ -175,9 +196,11 @@ but not that they're the same.
 - The words of each comparison and of the list of adventures, against a plain model. What the list
   says of a wiggle is tested by examples.
 - That the narration matches the rope and the slips, and that no line but the two warnings uses
-  words such as "knot", "safe" or "trust".
+  words such as "knot", "safe" or "trust", unless it's quoting a word in doubt.
 - That the rabbit does what was typed, pulls whenever it isn't fenced in, and only rests on its rope
   while it's asking.
-- That each crossing gets the choice meant for it, whether that was in the tale or in an answer.
+- That each crossing gets the choice meant for it, whether that followed its run, began the line or
+  was a later answer.
+- That each number in a tale, other than "one", is a run's length or has the line refused.
 - That an `again`, a `wiggle` or a `flip` with a number that isn't there changes nothing at all.
 - Reading a tale, holding the rest of one during a question, and the map.
