@@ -80,6 +80,37 @@ test "a number in doubt is the last reason to refuse a line" {
   expect said(["e4 n2 w2 s4", "She sees two foxes, over"]) == "{doubts("two")}\n{question}"
 }
 
+test "a line with several faults gets the refusal that's tried first" {
+  no_action =
+    "The rabbit twitches an ear. Tell it which way to go, as in \"east 3\", or say \"help\"."
+  bad = "The rabbit counts in whole hops, from 1 up to as many as it can imagine."
+  stray = "That many hops, but which way? Put the number beside north, south, east or west."
+  unclear = "The rabbit isn't sure how far to go. Put a number in digits beside each direction, as in \"east 3\"."
+  refusals: List<(Text, Text)> = [
+    ("east zero", bad),
+    ("under, then two more hops", stray),
+    ("under, east twenty", unclear),
+    ("She sees two foxes, north", unclear),
+    ("two foxes", no_action),
+    ("She saw two foxes, not east 3", doubts("east")),
+    ("pull, not east 3", doubts("east")),
+    ("One, two, three, pull!", early_pull),
+    ("north 1, past two foxes", doubts("two")),
+    ("north 1, pull", "The rabbit can't go on north: the rope would lie along itself."),
+    // Bad, stray and hard lengths go by clause, and digits within one go from left to right.
+    ("east 0 past 3 foxes", bad),
+    ("3 foxes run east 0", stray),
+    ("east twenty past 3 foxes", stray),
+    ("east twenty, north 0", unclear),
+    ("two more hops, north 0", stray),
+    ("three leaps due east, north 0", bad),
+  ]
+
+  var game = after(["e4 n2 w2 s4 e3"])
+  for (line, refusal) in refusals { expect game.reply(line) == [copy refusal, question] }
+  expect game == after(["e4 n2 w2 s4 e3"])
+}
+
 test "a held tale still waits after a refusal" {
   var game = after(["e4 n2 w2 s4 e3"])
   expect game.reply("She tugs, and runs west 1") == [early_pull, question]
@@ -104,6 +135,15 @@ test "answers skip a crossing where the tale has already chosen" {
 
   // A choice that comes later on the answer's own line waits for its turn.
   expect crossings(after(["e3 n w2 n e", "over, south, under"])) == "o2 u1 o1 u2"
+}
+
+test "where a run crosses two strands, the choice that was typed first comes first" {
+  expect crossings(after(["e3 n w2 n e s under e2", "over"])) == "u2 o1 u1 o2"
+  expect crossings(after(["e3 n w2 n e", "over, s under e2"])) == "o2 u1 o1 u2"
+
+  // Here the run and its choice are still held when the answers come.
+  expect after(["e4 n2 w2 s4 e3 n1 w2 n4 under", "over over"])
+    == after(["e4 n2 w2 s4 over e3 n1 w2 n4 under over"])
 }
 
 test "a choice at the start of a line doesn't overrule one that follows a run" {
@@ -276,6 +316,19 @@ test "each pull is remembered, and compared with the earlier ones" {
     """
 }
 
+test "two clumps are told apart, and so are an overhand and its mirror image" {
+  twins = said([Idea.twins.path, "o u o u o u"])
+  expect twins.contains("""
+    "Clump 1 of 2, with 3 crossings, weaves over and under by turns. Every crossing twists to the right. It looks like what sailors call a right-handed overhand."
+    "Clump 2 of 2, with 3 crossings, weaves over and under by turns. Every crossing twists to the left. It looks like what sailors call a left-handed overhand."
+    """)
+
+  (right, left) = ("e6 n2 w3 s4 o e2 n3 u e4 o, pull", "e6 n2 w3 s4 u e2 n3 o e4 u, pull")
+  expect said([Idea.twins.path, "o u o u o u", right, left]).contains("""
+    "That was adventure 3. It's the mirror image of what adventure 2 left, like my left ear and my right. I ran this very path in adventure 2, but chose the other way at crossings 1 and 2 and 3. That time, it left 3 crossings."
+    """)
+}
+
 test "an adventure can be laid out again, and one choice changed" {
   tale = "e6 n2 w3 s4 over e2 n3 under e4 over pull"
   expect crossings(after([tale, "e pull", "again 1"])) == "u1 o2 u3 o1 u2 o3"
@@ -295,6 +348,17 @@ test "a crossing or an adventure that isn't there is refused" {
   }
 }
 
+test "map and an empty line show the meadow, as look does" {
+  expect replied(["e3", "look"]).contains("T───────────R")
+  expect replied(["e3", each("map", "", "  ")]) == replied(["e3", "look"])
+}
+
+test "quit and exit end the sitting, even during a question" {
+  var game = after(["e4 n2 w2 s4"])
+  expect game.reply(each("quit", "exit")) == ["The rabbit coils up its rope and goes home."]
+  expect game.is_over
+}
+
 // What the rabbit says at the end of an idea's path, for every way of answering its questions.
 fn endings(idea: Idea, questions: Int) -> List<Text> {
   List.filled_by(1 << questions, bits => {
@@ -305,6 +369,19 @@ fn endings(idea: Idea, questions: Int) -> List<Text> {
 
     said(lines)
   })
+}
+
+test "ideas gives each riddle, and then its path" {
+  expect said(["ideas"]) == """
+    One turn. Does it matter whether you go over or under?
+      east 4, north 2, west 2, south 4, pull
+    Three crossings. Only two of the eight ways to choose leave a tangle.
+      east 6, north 2, west 3, south 4, east 2, north 3, east 4, pull
+    Four crossings. Can you make a figure eight? An overhand?
+      east 8, north 2, west 3, south 4, west 2, north 3, east 3, south 3, pull
+    Two pretzels. Can you make one twist left and the other right?
+      e4 n2 w3 s3 e2 n2 e3 s1 e4 n2 w3 s3 e2 n2 e2, pull
+    """
 }
 
 test "the ideas keep their promises" {
@@ -893,7 +970,7 @@ test "a new hop or another rope makes the rabbit forget every back" {
 test "a line that makes no hop and gives no other rope forgets no back" {
   for line in [
     "s1", "look", "help", "forward 2", "She hops forward", "over", "not east", "flip 1", "again 2",
-    "wiggle",
+    "wiggle", "ideas", "adventures", "map", "",
   ] {
     var game = after([slack_tale, "e4 n2", "back", line])
     expect game.reply("forward")[0] == puts_back("1 hop")

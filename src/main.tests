@@ -12,6 +12,17 @@ test "it plays until the input ends, or the learner quits" with scenarios {
   })
 }
 
+test "commands that only show something leave a back to be undone" with scenarios {
+  scenarios.run(main, autostart: false, () => {
+    played = run_command("", input: "e3\nback\nideas\nadventures\nhelp\nmap\n\nforward\nexit\ne1\n")
+    expect played.exit_code == 0 and played.stdout.ends_with("goes home.\n\n")
+    expect played.stdout.contains("The rabbit puts back 1 hop, paying out the rope.")
+
+    // "back", "map" and the empty line each show the shorter rope.
+    expect played.stdout.count("T───────R") == 3
+  })
+}
+
 // This is the README's tale.
 test "the warning reaches the screen whole, and only for a tangle that resists" with scenarios {
   tale = """

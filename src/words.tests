@@ -29,6 +29,9 @@ test actions {
   "she pulls the rope east 3 and pulls"        => "east 3, pull"
   "Bramble’s U-turn took her east w/ the rope" => "east 1"
   "One morning she ran east"                   => "east 1"
+  "She pulls the rope east"                    => "east 1"
+  "right, down 2"                              => "east 1, south 2"
+  "east 3 - pull - north 2"                    => "east 3, north 2"
   " Look. "                                    => "not a tale"
 }
 
