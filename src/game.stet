@@ -4,9 +4,11 @@ import ./journal { Adventure }
 import ./meadow { Meadow }
 import ./outing { Outing, is_cut_back }
 import ./picture
+import ./refusal { check_tale }
 import ./report
+import ./tale { Action, Hops, Tale }
 import ./wiggle { Wiggle }
-import ./words { Action, Puzzle, Tale }
+import ./words
 
 pub type Game {
   outing: Outing = Outing.new(Meadow.new()),
@@ -62,7 +64,7 @@ pub fn Game.opening(self) -> List<Text> {
 
 pub fn Game.reply(edit self, line: Str) -> List<Text> {
   var lines = List<Text>()
-  @obey(line, edit lines) catch puzzle { lines.push(puzzle.message()) }
+  @obey(line, edit lines) catch refusal { lines.push(refusal.message()) }
   if @outing.asking_at() is some(spot) and not @is_over {
     lines.push("The rope lies across the way in the {picture.patch_at(spot)}. Over or under?")
   }
@@ -140,7 +142,7 @@ fn Game.wiggle(edit self, number: Int, edit lines: List<Text>) {
   if journal.compare_wiggle(@adventures, at) is some(likeness) { lines.extend(["", likeness]) }
 }
 
-fn Game.go_back(edit self, count: words.Hops?, edit lines: List<Text>) {
+fn Game.go_back(edit self, count: Hops?, edit lines: List<Text>) {
   spec before = (old @outing).meadow
   claim if count is some(hops) {
     is_cut_back(@outing.meadow, before, max(before.rope.size - hops, 1))
@@ -165,7 +167,7 @@ fn Game.go_forward(edit self, edit lines: List<Text>) {
 }
 
 // Only here to be proved. A "back" that took no hop doesn't count, so "forward" would pass over it.
-pub fn forward_undoes_back(game: Game, count: words.Hops?) -> Bool {
+pub fn forward_undoes_back(game: Game, count: Hops?) -> Bool {
   claim result
 
   var played = copy game, lines = List<Text>()
@@ -190,7 +192,8 @@ fn Game.tell(edit self, tale: Tale, edit lines: List<Text>) {
   spec was_asking = (old @outing).asking_at() is not none
 
   claim fails
-    == (tale.doubtful_number is not none
+    == (tale.doubtful_word is not none
+      or tale.doubtful_number is not none
       or (was_asking and match tale.actions {
         [:pull, ..] => true
         [:run(heading, _), ..] => (old @outing).obstacle(heading) is not none
@@ -208,16 +211,9 @@ fn Game.tell(edit self, tale: Tale, edit lines: List<Text>) {
     }
   }
 
-  actions = tale.actions
-  has_question = @outing.asking_at() is not none
-  if has_question and actions is [:pull, ..] { fail Puzzle.early_pull }
-  if tale.doubtful_number is some(word) { fail Puzzle.doubtful_word(word) }
-  if has_question
-      and actions is [:run(heading, _), ..]
-      and @outing.obstacle(heading) is some(obstacle) {
-    fail Puzzle.blocked(heading, obstacle)
-  }
+  check_tale(tale, @outing)
 
+  actions = tale.actions
   first_move = actions.find_where(action => action is not :choose(_)) else actions.size
   if first_move == 0 { @drop_question(edit lines) }
 

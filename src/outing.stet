@@ -1,8 +1,8 @@
 // The rabbit's run through the meadow, which pauses whenever it has to ask "over or under?".
 import ./meadow { Heading, Meadow, Obstacle, Spot }
 import ./picture { patch_at }
+import ./tale { Hops }
 import ./tangle { Level }
-import ./words { Hops, cant_go_on }
 
 // The rabbit has met its rope, with this much of its run still to go.
 data Question { heading: Heading, hops: Hops }
@@ -34,6 +34,17 @@ pub fn Outing.new(take meadow: Meadow) -> Outing { Outing { meadow } }
 pub fn Outing.asking_at(self) -> Spot? { @meadow.rabbit().next((try @question).heading) }
 
 const gaits: List<Text> = ["scampers", "bounds", "lollops", "darts", "skips"]
+
+table excuse(obstacle: Obstacle) -> Str {
+  :hedge     => "the hedge leaves no room"
+  :tree      => "the tree is in the way"
+  :own_trail => "the rope would lie along itself"
+  :bend      => "the rope bends there, and it can only be crossed where it lies straight"
+}
+
+pub fn cant_go_on(heading: Heading, obstacle: Obstacle) -> Text {
+  "The rabbit can't go on {heading.name}: {excuse(obstacle)}."
+}
 
 // The rope has only grown, and each crossing that it had is as it was.
 spec fn is_grown_from(now: Meadow, before: Meadow) -> Bool {

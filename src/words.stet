@@ -1,20 +1,9 @@
 // Reads a line that the learner typed. Words that mean nothing here are the story's own, and are
 // passed over.
-import printf
 import unicode
-import ./meadow { Heading, Obstacle }
-import ./tangle { Level }
-
-pub type Hops = Int where it >= 1
-
-pub type Action = run(Heading, Hops) | choose(Level) | pull
-
-pub data Tale {
-  actions: List<Action>,
-  // The first number that gives no run its length. The tale mustn't be obeyed if it has one, but
-  // that's left to the game, since a pull that comes too early is the better reason to give.
-  doubtful_number: Text?,
-}
+import ./meadow { Heading }
+import ./refusal { Refusal }
+import ./tale { Action, Hops, Tale }
 
 pub type Request =
   | tale(Tale)
@@ -29,46 +18,6 @@ pub type Request =
   | ideas
   | help
   | quit
-
-// Why a line is refused whole.
-pub type Puzzle =
-  | no_action
-  | bad_number
-  | stray_number
-  | unclear_number
-  | no_crossing
-  | doubtful_word(Text)
-  | early_pull
-  | blocked(Heading, Obstacle)
-
-pub fn Puzzle.message(self) -> Text {
-  match self {
-    :no_action =>
-      "The rabbit twitches an ear. Tell it which way to go, as in \"east 3\", or say \"help\"."
-    :bad_number => "The rabbit counts in whole hops, from 1 up to as many as it can imagine."
-    :stray_number =>
-      "That many hops, but which way? Put the number beside north, south, east or west."
-    :unclear_number => "The rabbit isn't sure how far to go. Put a number in digits beside each direction, as in \"east 3\"."
-    :no_crossing => "Name one crossing by its number on the map, as in \"flip 2\"."
-    :doubtful_word(word) => {
-      shown = printf.replace_control_chars(word)
-      "The rabbit isn't sure that you mean \"{shown}\". Say it more plainly."
-    }
-    :early_pull => "The rabbit can't pull until it knows how to cross."
-    :blocked(heading, obstacle) => cant_go_on(heading, obstacle)
-  }
-}
-
-table excuse(obstacle: Obstacle) -> Str {
-  :hedge     => "the hedge leaves no room"
-  :tree      => "the tree is in the way"
-  :own_trail => "the rope would lie along itself"
-  :bend      => "the rope bends there, and it can only be crossed where it lies straight"
-}
-
-pub fn cant_go_on(heading: Heading, obstacle: Obstacle) -> Text {
-  "The rabbit can't go on {heading.name}: {excuse(obstacle)}."
-}
 
 table heading_named(word: Str) -> Heading? {
   "north" or "northward" or "northwards" or "n" or "up" => :north
@@ -126,10 +75,10 @@ fn has_digit(word: Str) -> Bool { word.bytes.any(byte => byte.is_digit()) }
 // Returns none if the word isn't meant as a number.
 fn hops_named(word: Str) -> Hops? {
   if has_digit(word) {
-    return Hops.of(word.parse_digits(10) else 0) else fail Puzzle.bad_number
+    return Hops.of(word.parse_digits(10) else 0) else fail Refusal.bad_number
   }
 
-  if word == "zero" { fail Puzzle.bad_number }
+  if word == "zero" { fail Refusal.bad_number }
   try number_words.find_where(each => each == word) + 1
 }
 
@@ -267,7 +216,7 @@ fn read_clause(written: [Text]) -> Clause {
       orders.push(Order { action: :run(heading, hops), at: places[at] })
       at += 1
     } else if has_digit(word) {
-      fail Puzzle.stray_number
+      fail Refusal.stray_number
     } else if action_named(word) is some(action) {
       orders.push(Order { action, at: place })
     } else {
@@ -276,10 +225,10 @@ fn read_clause(written: [Text]) -> Clause {
     }
   }
 
-  if orders.is_empty() and counts_hops(written) { fail Puzzle.stray_number }
+  if orders.is_empty() and counts_hops(written) { fail Refusal.stray_number }
 
   if orders.last_where(order => order.action is :run(_, _)) is some(last_run) {
-    if not clause.spare_numbers.all(word => number_words.has(word)) { fail Puzzle.unclear_number }
+    if not clause.spare_numbers.all(word => number_words.has(word)) { fail Refusal.unclear_number }
 
     // In "she pulls the rope east", the rabbit is only dragging it along.
     orders.retain(order => order.action is not :pull or order.at > last_run.at)
@@ -327,18 +276,17 @@ fn read_tale(line: Str) -> Tale {
   // In "three leaps due east", one hop would be a wrong guess. In "one day she ran east", it isn't.
   if clauses.any(clause => clause.has_bare_run)
       and clauses.any(clause => clause.spare_numbers.any(word => word != "one")) {
-    fail Puzzle.unclear_number
+    fail Refusal.unclear_number
   }
 
   actions = clauses.flat_map(clause => copy clause.actions)
-  if actions.is_empty() { fail Puzzle.no_action }
+  if actions.is_empty() { fail Refusal.no_action }
 
-  // This comes last, since a line with any other fault has no word that would have been obeyed.
-  for clause in clauses {
-    if clause.doubtful_word is some(word) { fail Puzzle.doubtful_word(word) }
+  Tale {
+    actions,
+    doubtful_word: clauses.filter_map(clause => clause.doubtful_word).first(),
+    doubtful_number: clauses.filter_map(clause => clause.doubtful_number).first(),
   }
-
-  Tale { actions, doubtful_number: clauses.filter_map(clause => clause.doubtful_number).first() }
 }
 
 // Returns none if the line is anything more than a way of saying "back", and how far.
@@ -356,6 +304,7 @@ fn read_back(words: [Text]) -> Request? {
   }
 }
 
+// Fails with a Refusal if the line can't be read.
 pub fn read(typed: Str) -> Request {
   line = typed.lower_ascii()
   words = words_of(line)
@@ -365,7 +314,7 @@ pub fn read(typed: Str) -> Request {
     [] | ["look"] | ["map"] => :look
     ["forward" | "redo"] => :forward
     ["flip", word] if word.to_int() is some(number) => :flip(number)
-    ["flip", ..] => fail Puzzle.no_crossing
+    ["flip", ..] => fail Refusal.flip_without_number
     ["again"] => :again(none)
     ["again", word] if word.to_int() is some(number) => :again(number)
     ["wiggle"] => :wiggle(none)

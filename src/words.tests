@@ -1,10 +1,13 @@
 import random
 import ./helpers { doubts }
+import ./meadow { Meadow }
+import ./outing { Outing }
+import ./refusal { check_tale }
 
 // Spells a tale's actions, such as "east 3, over".
 fn actions(line: Str) -> Text {
   :tale(tale) = read(line) else return "not a tale"
-  if tale.doubtful_number is some(word) { fail Puzzle.doubtful_word(word) }
+  check_tale(tale, Outing.new(Meadow.new()))
 
   tale.actions
     .map(action => match action {
@@ -313,7 +316,7 @@ test "a word in doubt can't send the terminal a command" {
 
 // The tale's actions, or the reason that it's refused.
 fn heard(line: Str) -> Text {
-  actions(line) catch puzzle { puzzle.message() }
+  actions(line) catch refusal { refusal.message() }
 }
 
 const choices_and_pulls: List<Text> = [
