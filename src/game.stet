@@ -4,7 +4,7 @@ import ./journal { Adventure }
 import ./meadow { Meadow }
 import ./outing { Outing, is_cut_back }
 import ./picture
-import ./refusal { check_tale }
+import ./refusal { Refusal, check_tale }
 import ./report
 import ./tale { Action, Hops, Tale }
 import ./wiggle { Wiggle }
@@ -72,7 +72,7 @@ pub fn Game.reply(edit self, line: Str) -> List<Text> {
   lines
 }
 
-// Fails if the line is refused whole.
+// Fails with a Refusal if the line is refused whole.
 fn Game.obey(edit self, line: Str, edit lines: List<Text>) {
   claim if fails { identical(self, old self) and lines == old lines }
 
@@ -80,7 +80,7 @@ fn Game.obey(edit self, line: Str, edit lines: List<Text>) {
     :tale(tale) => @tell(tale, edit lines)
     :back(count) => @go_back(count, edit lines)
     :forward => @go_forward(edit lines)
-    :flip(number) => if @outing.flip(number, edit lines) { @show(edit lines) }
+    :flip(number) => @flip(number, edit lines)
     :again(number) => @lay_again(number else @adventures.size, edit lines)
     :wiggle(number) => @wiggle(number else @adventures.size, edit lines)
     :start_over =>
@@ -108,16 +108,19 @@ fn Game.start(edit self, take meadow: Meadow, news: Str, edit lines: List<Text>)
   @show(edit lines)
 }
 
-// The position of the adventure with this number. If there's none, the rabbit says so.
-fn Game.recall(self, number: Int, edit lines: List<Text>) -> Size? {
-  if 1 <= number <= @adventures.size { return number - 1 }
+fn Game.flip(edit self, number: Int, edit lines: List<Text>) {
+  if not @outing.flip(number, edit lines) { fail Refusal.no_such_crossing(number) }
+  @show(edit lines)
+}
 
-  lines.push("The rabbit remembers no such adventure. Say \"adventures\" for the list.")
-  none
+// The position of the adventure with this number.
+fn Game.recall(self, number: Int) -> Size {
+  if not (1 <= number <= @adventures.size) { fail Refusal.no_such_adventure }
+  number - 1
 }
 
 fn Game.lay_again(edit self, number: Int, edit lines: List<Text>) {
-  at = @recall(number, edit lines) else return
+  at = @recall(number)
   news = "The rabbit lays its rope just as it lay in adventure {number}."
   @start(@adventures[at].meadow, news, edit lines)
 }
@@ -128,13 +131,10 @@ fn Game.wiggle(edit self, number: Int, edit lines: List<Text>) {
   claim @adventures.size == (old @adventures).size
   claim every at, adventure in old @adventures { @adventures[at].meadow == adventure.meadow }
 
-  at = @recall(number, edit lines) else return
+  at = @recall(number)
   meadow = @adventures[at].meadow
   left = meadow.tangle().pull().remains
-  if left.crossings.is_empty() {
-    lines.push("Adventure {number} pulled straight, so there's nothing to wiggle.")
-    return
-  }
+  if left.crossings.is_empty() { fail Refusal.nothing_to_wiggle(number) }
 
   wiggle = Wiggle.of(left)
   lines.append(report.tell_wiggle(number, meadow, wiggle))
@@ -160,7 +160,7 @@ fn Game.go_forward(edit self, edit lines: List<Text>) {
     @held.is_empty()
   }
 
-  if not @outing.go_forward(edit lines) { return }
+  if not @outing.go_forward(edit lines) { fail Refusal.nothing_to_put_back }
 
   @held.clear()
   @show(edit lines)
@@ -174,7 +174,7 @@ pub fn forward_undoes_back(game: Game, count: Hops?) -> Bool {
   played.go_back(count, edit lines)
   if played.outing.meadow == game.outing.meadow { return true }
 
-  played.go_forward(edit lines)
+  played.go_forward(edit lines) catch _ { return false }
   played.outing.meadow == game.outing.meadow
     and played.outing.before_backs == game.outing.before_backs
 }

@@ -252,14 +252,10 @@ pub fn Outing.go_forward(edit self, edit lines: List<Text>) -> Bool {
   claim if result {
     @before_backs + [@meadow] == old @before_backs and leads_on_to(old @meadow, @meadow)
   } else {
-    identical(self, old self)
+    identical(self, old self) and lines == old lines
   }
 
-  meadow = @before_backs.pop() else {
-    lines.push("There are no hops to put back. \"forward\" only undoes a \"back\".")
-    return false
-  }
-
+  meadow = @before_backs.pop() else return false
   hops = meadow.rope.size - @meadow.rope.size
   lines.push("The rabbit puts back {hops.with_noun("hop", "hops")}, paying out the rope.")
 
@@ -277,6 +273,7 @@ pub fn Outing.go_forward(edit self, edit lines: List<Text>) -> Bool {
 pub fn Outing.flip(edit self, number: Int, edit lines: List<Text>) -> Bool {
   spec crossings = (old @meadow).tangle().crossings
   claim result == (1 <= number <= crossings.size)
+  claim if not result { identical(self, old self) and lines == old lines }
   claim @meadow.rope.size == (old @meadow).rope.size
 
   // Just the two strands of that crossing change their levels.
@@ -296,11 +293,7 @@ pub fn Outing.flip(edit self, number: Int, edit lines: List<Text>) -> Bool {
       }
   }
 
-  crossing = @meadow.tangle().crossings.first_where(each => each.number == number) else {
-    lines.push("This rope has no crossing {number}.")
-    return false
-  }
-
+  crossing = @meadow.tangle().crossings.first_where(each => each.number == number) else return false
   choice = @meadow.rope[max(crossing.over_at, crossing.under_at)]
   lines.push(
     "Suppose that the rabbit went {choice.level.opposite.name} at crossing {number} instead."

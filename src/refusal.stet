@@ -23,6 +23,12 @@ pub type Refusal =
   | doubtful_number(Text)
   | blocked(Heading, Obstacle)
 
+  // It's a command with nothing to work on, so the Game's method for that command fails.
+  | nothing_to_put_back
+  | no_such_crossing(Int)
+  | no_such_adventure
+  | nothing_to_wiggle(Int)
+
 pub fn check_tale(tale: Tale, outing: Outing) {
   is_asking = outing.asking_at() is not none
   if tale.doubtful_word is some(word) { fail Refusal.doubtful_word(word) }
@@ -52,5 +58,10 @@ pub fn Refusal.message(self) -> Text {
     }
     :early_pull => "The rabbit can't pull until it knows how to cross."
     :blocked(heading, obstacle) => cant_go_on(heading, obstacle)
+    :nothing_to_put_back => "There are no hops to put back. \"forward\" only undoes a \"back\"."
+    :no_such_crossing(number) => "This rope has no crossing {number}."
+    :no_such_adventure => "The rabbit remembers no such adventure. Say \"adventures\" for the list."
+    :nothing_to_wiggle(number) =>
+      "Adventure {number} pulled straight, so there's nothing to wiggle."
   }
 }
