@@ -1,6 +1,6 @@
 import random
 import ./helpers { doubts }
-import ./meadow { Meadow }
+import ./meadow { Heading, Meadow }
 import ./outing { Outing }
 import ./refusal { check_tale }
 
