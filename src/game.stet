@@ -4,6 +4,7 @@ import ./journal { Adventure }
 import ./meadow { Meadow }
 import ./outing { Outing, is_cut_back }
 import ./picture
+import ./plan { Plan }
 import ./refusal { Refusal, check_tale }
 import ./report
 import ./tale { Action, Hops, Tale }
@@ -184,9 +185,8 @@ fn Game.drop_question(edit self, edit lines: List<Text>) {
   @outing.think_again(edit lines)
 }
 
-// Answers at the start of a line let an interrupted tale go on, and are used as its questions come
-// up. A direction there means that the learner has changed plans, unless it's blocked at once, and
-// a pull has come too soon.
+// Answers at the start of a line let an interrupted tale go on. Anything else there means that the
+// learner has changed plans.
 fn Game.tell(edit self, tale: Tale, edit lines: List<Text>) {
   spec before = (old @outing).meadow
   spec was_asking = (old @outing).asking_at() is not none
@@ -212,50 +212,34 @@ fn Game.tell(edit self, tale: Tale, edit lines: List<Text>) {
   }
 
   check_tale(tale, @outing)
-
-  actions = tale.actions
-  first_move = actions.find_where(action => action is not :choose(_)) else actions.size
-  if first_move == 0 { @drop_question(edit lines) }
-
-  // Both are stacks, with the next action last.
-  var answers = actions[..first_move].reversed()
-  var plan = (replace(edit @held, []) + actions[first_move..]).reversed()
-  loop {
-    invariant every answer in answers { answer is :choose(_) }
-
-    is_asking = @outing.asking_at() is not none
-    has_choice = plan.last() is some(:choose(_))
-    if is_asking and answers.is_empty() and not has_choice {
-      @held = plan.reversed()
-      break
-    }
-
-    // The choices that follow a run belong to it, and answers only fill the crossings that those
-    // leave spare. Whichever were typed first come first, so a held tale's go before any answer.
-    is_in_held_tale = plan.size > actions.size - first_move
-    takes_answer = is_asking
-      and not answers.is_empty()
-      and (not has_choice
-        or (not is_in_held_tale and @outing.crossings_left() > next_choices(plan)))
-    edit source = if plan.is_empty() or takes_answer { answers } else { plan }
-    action = source.pop() else break
-    if not @act(action, edit lines) {
-      if not plan.is_empty() {
-        lines.push("The rest of that tale will have to be told again.")
-      }
-
-      break
-    }
-  }
+  if tale.actions is not [:choose(_), ..] { @drop_question(edit lines) }
+  held = replace(edit @held, [])
+  @carry_out(Plan.new(held, tale.actions), edit lines)
 
   // An empty meadow would only push the story of a pull off the screen.
   if @outing.meadow.rope.size > 1 { @show(edit lines) }
 }
 
-// How many choices in a row are on top of a stack of actions.
-fn next_choices(plan: [Action]) -> Int {
-  move = plan.find_last_where(action => action is not :choose(_)) else return plan.size
-  plan.size - 1 - move
+// Goes on until the plan is done or can't be, or the rabbit has a question that it doesn't answer.
+fn Game.carry_out(edit self, take plan: Plan, edit lines: List<Text>) {
+  proved require @held.is_empty()
+
+  loop {
+    action: Action = if @outing.asking_at() is none {
+      plan.next_action() else return
+    } else if plan.next_choice(@outing) is some(level) {
+      :choose(level)
+    } else {
+      @held = plan.rest()
+      return
+    }
+
+    if not @act(action, edit lines) { break }
+  }
+
+  if not plan.rest().is_empty() {
+    lines.push("The rest of that tale will have to be told again.")
+  }
 }
 
 // Returns false if the action couldn't be finished.

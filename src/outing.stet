@@ -64,6 +64,10 @@ spec fn is_return(meadow: Meadow, at: Int) -> Bool {
     and any earlier in 0..at { meadow.rope[earlier].spot == meadow.rope[at].spot }
 }
 
+// A hop has to be given a level, but that decides neither where the rabbit can go nor how far. On
+// grass it means nothing, since the strand that crosses there later sets both levels.
+const any_level = Level.under
+
 // Hops until the run is over or a strand is in the way. Returns false if something blocked it.
 pub fn Outing.run(edit self, heading: Heading, hops: Hops, edit lines: List<Text>) -> Bool {
   spec before = (old @meadow).rope.size
@@ -88,7 +92,7 @@ pub fn Outing.run(edit self, heading: Heading, hops: Hops, edit lines: List<Text
     invariant @meadow.rope.size == before + done and done <= hops
 
     @before_backs.clear()
-    @meadow.hop(heading, :under) catch _ { panic("there was grass ahead") }
+    @meadow.hop(heading, any_level) catch _ { panic("there was grass ahead") }
     done += 1
   }
 
@@ -160,7 +164,7 @@ pub fn Outing.choose(edit self, level: Level, edit lines: List<Text>) -> Bool {
 pub fn Outing.crossings_left(self) -> Int {
   var trial = Outing { meadow: @meadow, question: @question }, unheard = List<Text>(), count = 0
   while trial.question is not none {
-    _ = trial.choose(:over, edit unheard)
+    _ = trial.choose(any_level, edit unheard)
     count += 1
   }
 
