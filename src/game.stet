@@ -12,10 +12,10 @@ import ./wiggle { Wiggle }
 import ./words
 
 pub type Game {
-  outing: Outing = Outing.new(Meadow.new()),
+  pub readonly outing: Outing = Outing.new(Meadow.new()),
   // The rest of a tale that the rabbit interrupted with a question.
-  held: List<Action> = [],
-  adventures: List<Adventure> = [],
+  pub readonly held: List<Action> = [],
+  pub readonly adventures: List<Adventure> = [],
   pub readonly is_over: Bool = false,
 }
   // A tale goes with its question, so one that was dropped can't come back at the next.

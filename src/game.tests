@@ -1,25 +1,13 @@
 import random
 import ./fence { is_fenced_in }
-import ./helpers { doubts, spelled, vouches, wandered, warning, wiggle_warning, woven }
+import ./helpers { doubts, vouches, wandered, warning, wiggle_warning, woven }
 import ./jones { jones }
 import ./meadow { Heading, Spot }
+import ./sitting {
+  Hop, after, crossings, early_pull, hops_of, interrupted_tales, loose_tale, overhand_runs,
+  overhand_tale, question, random_line, replied, runs_of, said, slack_tale,
+}
 import ./tangle { Level }
-
-fn after(lines: [Str]) -> Game {
-  var game = Game.new()
-  for line in lines { _ = game.reply(line) }
-  game
-}
-
-// What the rabbit says to the last line, without the map.
-fn said(lines: [Str]) -> Text {
-  var game = after(lines[..lines.size - 1])
-  game.reply(lines[lines.size - 1])
-    .filter(line => not line.is_empty() and not line.starts_with("#"))
-    .join("\n")
-}
-
-fn crossings(game: Game) -> Text { spelled(game.outing.meadow.tangle()) }
 
 test "the rabbit asks at a crossing, and then goes on with the tale" {
   tale = "e4 n2 w2 s4 e3"
@@ -31,8 +19,6 @@ test "the rabbit asks at a crossing, and then goes on with the tale" {
     The rabbit bounds 3 hops east, into the daisies.
     """
 }
-
-const question = "The rope lies across the way in the thistles. Over or under?"
 
 test "an answer that's denied isn't obeyed, and the question is asked again" {
   var game = after(["e4 n2 w2 s4"])
@@ -60,8 +46,6 @@ test "a choice or a pull that's about something other than the rope isn't obeyed
   expect game == after(["e4 n2 w2 s4 under"])
   expect game.reply("She pulls up a carrot") == [doubts("pulls")]
 }
-
-const early_pull = "The rabbit can't pull until it knows how to cross."
 
 test "a pull is refused during a question, and isn't carried out later" {
   var game = after(["east 4, north 2, west 2, south 4"])
@@ -151,7 +135,7 @@ test "a choice at the start of a line doesn't overrule one that follows a run" {
     "over over, e6 n2 w3 s4 e2 n3 under e4, pull",
     "e6 n2 w3 s4\nover over, e2 n3 under e4, pull",
   ] {
-    expect after(lines.lines()) == after(["e6 n2 w3 s4 over e2 n3 under e4 over, pull"])
+    expect after(lines.lines()) == after([overhand_tale])
   }
 }
 
@@ -299,7 +283,7 @@ test "a pull needs some rope, and a way to the hole" {
 }
 
 test "the rabbit describes what's left, and warns about it" {
-  expect said(["e6 n2 w3 s4 over e2 n3 under e4 over pull"]).contains("""
+  expect said([overhand_tale]).contains("""
     The rope creaks, but nothing slips.
     "3 crossings are left. From the tree, my rope goes under 1, over 2, under 3, over 1, under 2, over 3."
     "The tangle weaves over and under by turns. Every crossing twists to the right. It looks like what sailors call a right-handed overhand."
@@ -308,7 +292,7 @@ test "the rabbit describes what's left, and warns about it" {
 }
 
 test "each pull is remembered, and compared with the earlier ones" {
-  tales = ["e2 n w s2 over pull", "e6 n2 w3 s4 over e2 n3 under e4 over pull"]
+  tales = ["e2 n w s2 over pull", overhand_tale]
   expect said(tales).contains("That was adventure 2. No earlier adventure left this pattern")
   expect said([tales[0], tales[1], "adventures"]) == """
     Adventure 1 took 6 hops, made 1 crossing and pulled straight.
@@ -323,20 +307,19 @@ test "two clumps are told apart, and so are an overhand and its mirror image" {
     "Clump 2 of 2, with 3 crossings, weaves over and under by turns. Every crossing twists to the left. It looks like what sailors call a left-handed overhand."
     """)
 
-  (right, left) = ("e6 n2 w3 s4 o e2 n3 u e4 o, pull", "e6 n2 w3 s4 u e2 n3 o e4 u, pull")
-  expect said([Idea.twins.path, "o u o u o u", right, left]).contains("""
+  mirror_tale = "e6 n2 w3 s4 u e2 n3 o e4 u, pull"
+  expect said([Idea.twins.path, "o u o u o u", overhand_tale, mirror_tale]).contains("""
     "That was adventure 3. It's the mirror image of what adventure 2 left, like my left ear and my right. I ran this very path in adventure 2, but chose the other way at crossings 1 and 2 and 3. That time, it left 3 crossings."
     """)
 }
 
 test "an adventure can be laid out again, and one choice changed" {
-  tale = "e6 n2 w3 s4 over e2 n3 under e4 over pull"
-  expect crossings(after([tale, "e pull", "again 1"])) == "u1 o2 u3 o1 u2 o3"
-  expect said([tale, "again", "flip 2"])
+  expect crossings(after([overhand_tale, "e pull", "again 1"])) == "u1 o2 u3 o1 u2 o3"
+  expect said([overhand_tale, "again", "flip 2"])
     == "Suppose that the rabbit went over at crossing 2 instead."
-  expect said([tale, "again", "flip 2", "pull"]).contains("Nothing held!")
-  expect crossings(after([tale, "again", "flip 2", "again"])) == "u1 o2 u3 o1 u2 o3"
-  expect after([tale, "again", "new"]).outing.meadow == Meadow.new()
+  expect said([overhand_tale, "again", "flip 2", "pull"]).contains("Nothing held!")
+  expect crossings(after([overhand_tale, "again", "flip 2", "again"])) == "u1 o2 u3 o1 u2 o3"
+  expect after([overhand_tale, "again", "new"]).outing.meadow == Meadow.new()
 }
 
 test "a crossing or an adventure that isn't there is refused" {
@@ -406,19 +389,6 @@ test "the welcome doesn't vouch for anything" {
   expect not Game.new().opening().any(line => vouches(line))
 }
 
-fn random_line(edit rng: random.Rng, is_asking: Bool) -> Text {
-  if is_asking and rng.below(10) > 0 { return Level.all[rng.below(2)].name }
-
-  match rng.below(40) {
-    0 => "pull"
-    1 => "again"
-    2 | 3 => "back {1 + rng.below(4)}"
-    4 | 5 => "flip {1 + rng.below(5)}"
-    6 => ["adventures", "help", "ideas", "over", "a safe and proven knot"][rng.below(5)]
-    else => "{Heading.all[rng.below(4)].name} {1 + rng.below(6)}"
-  }
-}
-
 // The model is a listener, who keeps each crossing's choice from the narration alone.
 test "in any sitting, the rope agrees with the story, and nothing is vouched for" (seed: u64) {
   var rng = random.new(seed), game = Game.new(), heard = List<Text>(), last_pulled = List<Text>()
@@ -451,20 +421,6 @@ test "in any sitting, the rope agrees with the story, and nothing is vouched for
   }
 }
 
-type Hop = plain(Heading) | across(Level)
-
-fn hops_of(meadow: Meadow) -> List<Hop> {
-  rope = meadow.rope
-  List.filled_by(rope.size - 1, done => {
-    visit = rope[done + 1]
-    if rope[..=done].any(other => other.spot == visit.spot) {
-      :across(visit.level)
-    } else {
-      :plain(visit.heading)
-    }
-  })
-}
-
 // The tale makes some of the choices, and the rest are given as answers, a few to a line.
 test "each crossing gets the choice that was meant for it, wherever that was typed" (seed: u64) {
   var rng = random.new(seed), meant = wandered(seed)
@@ -487,26 +443,6 @@ test "each crossing gets the choice that was meant for it, wherever that was typ
   var game = after([tale.join(", ")])
   for line in answers.chunks(1 + rng.below(5)) { _ = game.reply(line.join(" ")) }
   expect hops_of(game.outing.meadow) == hops_of(meant) and game.outing.asking_at() is none
-}
-
-type Run { heading: Heading, hops: Int = 0, levels: List<Level> = [] }
-
-// Cuts a rope that ends on grass into runs. Each may cross several strands, with grass between.
-fn runs_of(meadow: Meadow, edit rng: random.Rng) -> List<Run> {
-  var runs = List<Run>(), is_crossing = false
-  for done, hop in hops_of(meadow) {
-    heading = meadow.rope[done + 1].heading
-    if runs.last()?.heading != heading or (not is_crossing and rng.below(6) == 0) {
-      runs.push(Run { heading })
-    }
-
-    edit run = runs[runs.size - 1]
-    run.hops += 1
-    is_crossing = hop is :across(_)
-    if hop is :across(level) { run.levels.push(level) }
-  }
-
-  runs
 }
 
 // Each run's last choices follow it, and its first ones begin the line. The line may start at a
@@ -646,14 +582,6 @@ test "in any sitting, each way of saying back or new does just what that does" (
   }
 }
 
-// Each of these leaves the rabbit asking. The last has several strands side by side.
-const interrupted_tales: List<Text> = [
-  "e4 n2 w2 s4",
-  "e4 n2 w2 s4 e3",
-  "e6 n2 w3 s4 e2 n3 e4, pull, e2",
-  "e3 n w2 n e s4 e",
-]
-
 test "a pull never skips a crossing that the rabbit is asking about" (seed: u64) {
   var rng = random.new(seed)
   for tale in interrupted_tales {
@@ -724,14 +652,6 @@ test "a line that's refused whole changes nothing, and any question is asked aga
     }
   }
 }
-
-// The whole reply to the last line, with its blank lines and any map.
-fn replied(lines: [Str]) -> Text {
-  var game = after(lines[..lines.size - 1])
-  game.reply(lines[lines.size - 1]).join("\n")
-}
-
-const slack_tale = "e6 s3 w4 n5 o e8 s4 w4 u n5 o u, pull"
 
 const slack_wiggle = """
   The rabbit picks up what adventure 1 left, and WIGGLES it.
@@ -823,9 +743,6 @@ test "a wiggle that frees nothing tells no slide, and describes what the pull le
     wiggle_warning,
   ]
 }
-
-const loose_tale = "e7 s3 w2 n4 u w4 s3 o e6 o u, pull"
-const overhand_tale = "e6 n2 w3 s4 o e2 n3 u e4 o, pull"
 
 test "the list of adventures tells of each wiggle that freed a crossing" {
   tales = [slack_tale, loose_tale, overhand_tale, slack_tale, "e pull"]
@@ -925,10 +842,9 @@ const no_hops = "There are no hops to put back. \"forward\" only undoes a \"back
 fn puts_back(hops: Str) -> Text { "The rabbit puts back {hops}, paying out the rope." }
 
 test "forward puts back the hops with their crossings, and shows the map" {
-  tale = "e6 n2 w3 s4 o e2 n3 u e4 o"
-  expect replied([tale, "back 20", "forward"])
-    == "{puts_back("20 hops")}\n{replied([tale, "look"])}"
-  expect replied([tale, "back 20", "forward", "pull"]) == replied([tale, "pull"])
+  expect replied([overhand_runs, "back 20", "forward"])
+    == "{puts_back("20 hops")}\n{replied([overhand_runs, "look"])}"
+  expect replied([overhand_runs, "back 20", "forward", "pull"]) == replied([overhand_runs, "pull"])
   expect said(["help"]).contains("forward, redo")
 }
 
@@ -985,9 +901,8 @@ test "a line that makes no hop and gives no other rope forgets no back" {
 }
 
 test "a crossing that's flipped after a back stays flipped" {
-  tale = "e6 n2 w3 s4 o e2 n3 u e4 o"
-  expect after([tale, "back 4", "flip 2", "back 4", "flip 1", "forward", "forward"])
-    == after([tale, "flip 2", "flip 1"])
+  expect after([overhand_runs, "back 4", "flip 2", "back 4", "flip 1", "forward", "forward"])
+    == after([overhand_runs, "flip 2", "flip 1"])
 }
 
 test "a forward with nothing to undo changes nothing, and any question is asked again" {
