@@ -389,38 +389,6 @@ test "the welcome doesn't vouch for anything" {
   expect not Game.new().opening().any(line => vouches(line))
 }
 
-// The model is a listener, who keeps each crossing's choice from the narration alone.
-test "in any sitting, the rope agrees with the story, and nothing is vouched for" (seed: u64) {
-  var rng = random.new(seed), game = Game.new(), heard = List<Text>(), last_pulled = List<Text>()
-  for _ in 0..300 {
-    story = game.reply(random_line(edit rng, game.outing.asking_at() is not none))
-    for line in story {
-      if line.contains("OVER") { heard.push("over") }
-      if line.contains("UNDER") { heard.push("under") }
-      if line.contains("PULLS") { last_pulled = replace(edit heard, []) }
-      if line.contains("just as it lay") { heard = copy last_pulled }
-      if line.words().list() is ["Suppose", _, _, _, _, level, _, _, number, _] {
-        heard[(number.to_int() else panic("a number")) - 1] = level
-      }
-
-      expect not vouches(line)
-    }
-
-    rope = game.outing.meadow.rope
-    choices = List
-      .filled_by(rope.size, at => at)
-      .filter(at => rope[..at].any(visit => visit.spot == rope[at].spot))
-      .map(at => "{rope[at].level.name}")
-    if story.any(line => line.contains("backs up") or line.contains("thinks better")) {
-      heard.truncate(choices.size)
-    }
-
-    expect choices == heard
-    expect story.has(warning) == story.any(line => line.contains("crossings are left"))
-    expect game.outing.asking_at() is not none or not game.outing.meadow.is_crossed(rope.size - 1)
-  }
-}
-
 // The tale makes some of the choices, and the rest are given as answers, a few to a line.
 test "each crossing gets the choice that was meant for it, wherever that was typed" (seed: u64) {
   var rng = random.new(seed), meant = wandered(seed)
@@ -510,6 +478,24 @@ fn Follower.hear(edit self, line: Str) {
       @pulled.push(replace(edit @path, []))
     }
     else => {}
+  }
+}
+
+test "in any sitting, the rope agrees with the story, and nothing is vouched for" (seed: u64) {
+  var rng = random.new(seed), game = Game.new(), follower = Follower {}
+  for _ in 0..300 {
+    typed = random_line(edit rng, game.outing.asking_at() is not none)
+    story = game.reply(typed)
+    for line in story {
+      follower.hear(line)
+      expect not vouches(line)
+    }
+
+    meadow = game.outing.meadow
+    expect follower.path == hops_of(meadow)
+    if typed == "again" and follower.pulled.last() is some(path) { expect follower.path == path }
+    expect story.has(warning) == story.any(line => line.contains("crossings are left"))
+    expect game.outing.asking_at() is not none or not meadow.is_crossed(meadow.rope.size - 1)
   }
 }
 
