@@ -1,11 +1,12 @@
 import random
 import ./fence { is_fenced_in }
-import ./helpers { doubts, vouches, wandered, warning, wiggle_warning, woven }
+import ./helpers { doubts, vouches, wandered, warning, wiggle_warning }
 import ./jones { jones }
 import ./meadow { Heading, Spot }
 import ./sitting {
-  Hop, after, crossings, early_pull, hops_of, interrupted_tales, loose_tale, overhand_runs,
-  overhand_tale, question, random_line, replied, runs_of, said, slack_tale,
+  Hop, after, crossings, early_pull, hops_of, interrupted_tales, loose_tale, on_grass,
+  overhand_runs, overhand_tale, question, random_line, random_rope, replied, runs_of, said,
+  slack_tale,
 }
 import ./tangle { Level }
 
@@ -391,21 +392,13 @@ test "the welcome doesn't vouch for anything" {
 
 // The tale makes some of the choices, and the rest are given as answers, a few to a line.
 test "each crossing gets the choice that was meant for it, wherever that was typed" (seed: u64) {
-  var rng = random.new(seed), meant = wandered(seed)
-  while meant.is_crossed(meant.rope.size - 1) { _ = meant.step_back() }
-
-  var tale = List<Text>(), answers = List<Text>(), is_crossing = false, is_asked = false
-  for done, hop in hops_of(meant) {
-    // One hop takes the rabbit across any strands, as far as the grass.
-    if not is_crossing {
-      tale.push(meant.rope[done + 1].heading.name)
-      is_asked = false
-    }
-
-    is_crossing = hop is :across(_)
-    :across(level) = hop else continue
-    is_asked = is_asked or rng.below(2) == 0
-    if is_asked { answers.push(level.name) } else { tale.push(level.name) }
+  var rng = random.new(seed), tale = List<Text>(), answers = List<Text>()
+  meant = on_grass(wandered(seed))
+  for run in runs_of(meant, edit rng, cut_one_in: 1) {
+    own = run.choices.find_where(_ => rng.below(2) == 0) else run.choices.size
+    tale.push(run.way)
+    tale.extend(run.choices[..own])
+    answers.extend(run.choices[own..])
   }
 
   var game = after([tale.join(", ")])
@@ -416,22 +409,21 @@ test "each crossing gets the choice that was meant for it, wherever that was typ
 // Each run's last choices follow it, and its first ones begin the line. The line may start at a
 // question, end at the hedge or have a choice too many.
 test "each crossing gets its choice, however a line shares them out" (seed: u64) {
-  var rng = random.new(seed), meant = if rng.below(4) == 0 { woven(seed) } else { wandered(seed) }
-  while meant.is_crossed(meant.rope.size - 1) { _ = meant.step_back() }
-
-  var game = Game.new(), leading = List<Text>(), tale = List<Text>()
+  var rng = random.new(seed), game = Game.new(), leading = List<Text>(), tale = List<Text>()
+  meant = on_grass(random_rope(seed, edit rng))
   runs = runs_of(meant, edit rng)
   for at, run in runs {
     is_last = at == runs.size - 1
-    length = if is_last and meant.ahead(run.heading) is :blocked(_) { 99 } else { run.hops }
-    (order, levels) = ("{run.heading.name} {length}", run.levels.map(level => "{level.name}"))
+    is_blocked = is_last and meant.ahead(meant.rope[meant.rope.size - 1].heading) is :blocked(_)
+    length = if is_blocked { 99 } else { run.hops }
+    order = "{run.way} {length}"
     if leading.is_empty() and tale.is_empty() and rng.below(2) == 0 {
       _ = game.reply(order)
-      leading = levels
+      leading = copy run.choices
     } else {
-      spare = rng.below(levels.size + 1)
-      leading.extend(levels[..spare])
-      tale.push("{order} {levels[spare..].join(" ")}")
+      spare = rng.below(run.choices.size + 1)
+      leading.extend(run.choices[..spare])
+      tale.push("{order} {run.choices[spare..].join(" ")}")
     }
 
     if not is_last and rng.below(8) > 0 { continue }
@@ -591,9 +583,8 @@ test "a pull never skips a crossing that the rabbit is asking about" (seed: u64)
 // A plain "back" drops the question, and shows what the direction would do from the grass.
 test "at any question, a new direction either sets off or changes nothing" (seed: u64) {
   var rng = random.new(seed), game = Game.new()
-  meant = if rng.below(8) == 0 { woven(seed) } else { wandered(seed) }
-  runs = runs_of(meant, edit rng)
-  asked = game.reply(runs.map(run => "{run.heading.name} {run.hops}, ").join("") + "pull")
+  runs = runs_of(random_rope(seed, edit rng, woven_one_in: 8), edit rng)
+  asked = game.reply(runs.map(run => "{run.way} {run.hops}, ").join("") + "pull")
   var last_line = asked[asked.size - 1]
   while game.outing.asking_at() is not none {
     for heading in Heading.all {
@@ -967,21 +958,26 @@ fn tells_of_another_rope(line: Str) -> Bool {
   line.contains("PULLS") or line.contains("is back at the tree") or line.contains("just as it lay")
 }
 
-// Some of these ropes end partway across several strands.
+// It's always tried partway across several strands, and now and then on the grass.
+fn try_backs_and_forwards(edit game: Game, edit rng: random.Rng) {
+  if rng.below(10) > 0 and game.outing.asking_at() is none { return }
+
+  (before, backs) = (game.outing, 1 + rng.below(4))
+  for _ in 0..backs { _ = game.reply(["back", "back 2", "back 20"][rng.below(3)]) }
+  for _ in 0..backs { _ = game.reply("forward") }
+  expect game.outing == before
+}
+
 test "any backs, and then as many forwards, leave the rope just as it lay" (seed: u64) {
   var rng = random.new(seed), game = Game.new()
-  meant = if rng.below(4) == 0 { woven(seed) } else { wandered(seed) }
-  for done, hop in hops_of(meant) {
-    if done + 1 < game.outing.meadow.rope.size { continue }
-    if game.outing.asking_at() is none { _ = game.reply(meant.rope[done + 1].heading.name) }
-    if hop is :across(level) { _ = game.reply(level.name) }
-
-    if rng.below(10) > 0 and game.outing.asking_at() is none { continue }
-
-    (before, backs) = (game.outing, 1 + rng.below(4))
-    for _ in 0..backs { _ = game.reply(["back", "back 2", "back 20"][rng.below(3)]) }
-    for _ in 0..backs { _ = game.reply("forward") }
-    expect game.outing == before
+  meant = random_rope(seed, edit rng)
+  for run in runs_of(meant, edit rng, cut_one_in: 1) {
+    _ = game.reply(run.way)
+    if run.choices.is_empty() { try_backs_and_forwards(edit game, edit rng) }
+    for choice in run.choices {
+      _ = game.reply(choice)
+      try_backs_and_forwards(edit game, edit rng)
+    }
   }
 
   expect hops_of(game.outing.meadow)[..meant.rope.size - 1] == hops_of(meant)

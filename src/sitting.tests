@@ -1,7 +1,7 @@
 // Ways for the tests to play a sitting, and the tales and replies that several of them use.
 import random
 import ./game { Game }
-import ./helpers { spelled }
+import ./helpers { spelled, wandered, woven }
 import ./meadow { Heading, Meadow }
 import ./tangle { Level }
 
@@ -75,21 +75,34 @@ pub fn hops_of(meadow: Meadow) -> List<Hop> {
   })
 }
 
-pub data Run { heading: Heading, hops: Int = 0, levels: List<Level> = [] }
+// Most of these wander, and may end partway across several strands. The rest fill the meadow.
+pub fn random_rope(seed: u64, edit rng: random.Rng, woven_one_in: Int = 4) -> Meadow {
+  if rng.below(woven_one_in) == 0 { woven(seed) } else { wandered(seed) }
+}
 
-// Cuts a rope that ends on grass into runs. Each may cross several strands, with grass between.
-pub fn runs_of(meadow: Meadow, edit rng: random.Rng) -> List<Run> {
+// The rope as far as its last spot of grass.
+pub fn on_grass(take meadow: Meadow) -> Meadow {
+  while meadow.is_crossed(meadow.rope.size - 1) { _ = meadow.step_back() }
+  meadow
+}
+
+// One run of a tale, and the "over" or "under" for each strand that it crosses.
+pub data Run { way: Text, hops: Int = 0, choices: List<Text> = [] }
+
+// Cuts a rope into the runs that would lay it, at each turn and at random spots of grass. If it's
+// cut at every one, a run's direction needs no length, since one hop goes on to the next grass.
+pub fn runs_of(meadow: Meadow, edit rng: random.Rng, cut_one_in: Int = 6) -> List<Run> {
   var runs = List<Run>(), is_crossing = false
   for done, hop in hops_of(meadow) {
-    heading = meadow.rope[done + 1].heading
-    if runs.last()?.heading != heading or (not is_crossing and rng.below(6) == 0) {
-      runs.push(Run { heading })
+    way = meadow.rope[done + 1].heading.name
+    if runs.last()?.way != way or (not is_crossing and rng.below(cut_one_in) == 0) {
+      runs.push(Run { way })
     }
 
     edit run = runs[runs.size - 1]
     run.hops += 1
     is_crossing = hop is :across(_)
-    if hop is :across(level) { run.levels.push(level) }
+    if hop is :across(level) { run.choices.push(level.name) }
   }
 
   runs
