@@ -9,7 +9,7 @@ const inverse_root_t = 1_407_677_000
 fn times(a: Int, b: Int) -> Int { (a * b).floor_mod(prime) }
 
 // The value of a polynomial in t, whose terms are each a coefficient and a power.
-pub fn value_of(terms: [(Int, Int)]) -> Int {
+fn value_of(terms: [(Int, Int)]) -> Int {
   var total = 0
   for (coefficient, power) in terms {
     var term = coefficient
@@ -22,6 +22,11 @@ pub fn value_of(terms: [(Int, Int)]) -> Int {
 
   total.floor_mod(prime)
 }
+
+// These are from the knot tables.
+pub const right_overhand_jones = value_of([(1, 1), (1, 3), (-1, 4)])
+pub const left_overhand_jones = value_of([(1, -1), (1, -3), (-1, -4)])
+pub const figure_eight_jones = value_of([(1, -2), (-1, -1), (1, 0), (-1, 1), (1, 2)])
 
 // Cuts the rope at each crossing, and sums over both ways of joining the four ends. Piece k of the
 // rope has the ends 2k and 2k + 1, and a state gives the far end of each end that's still loose.

@@ -128,6 +128,16 @@ fn true_history(earlier: [Memory], latest: Memory) -> Text {
   "{opening} but chose the other way at {which}. That time, it {earlier[at].ending()}."
 }
 
+fn true_list(memories: [Memory]) -> List<Text> {
+  List.filled_by(memories.size, at => {
+    rope = memories[at].meadow.rope
+    hops = (rope.size - 1).with_noun("hop", "hops")
+    made =
+      (rope.size - Set.of(rope.map(visit => visit.spot)).size).with_noun("crossing", "crossings")
+    "Adventure {at + 1} took {hops}, made {made} and {memories[at].ending()}."
+  })
+}
+
 // A few paths are each run many times with other choices, so that their tangles are often alike.
 fn sitting(seed: u64) -> List<Meadow> {
   var rng = random.new(seed)
@@ -149,33 +159,42 @@ fn sitting(seed: u64) -> List<Meadow> {
   })
 }
 
+// The same adventures, as the rabbit keeps them and as the model does.
+type Diary { adventures: List<Adventure> = [], memories: List<Memory> = [] }
+
+// Adds an adventure, and returns what the rabbit says of it, which has to be what the model says.
+fn Diary.check_pull(edit self, meadow: Meadow) -> Text {
+  remains = meadow.tangle().pull().remains
+  (latest, memory) = (Adventure.new(meadow, remains), Memory { meadow, left: remains.passes() })
+  expected = if @memories.is_empty() {
+    "Tell me another, and I'll compare them."
+  } else {
+    "{true_likeness(@memories, memory.left)} {true_history(@memories, memory)}"
+  }
+
+  said = compare(@adventures, latest)
+  expect said == "\"That was adventure {@memories.size + 1}. {expected}\"" and not vouches(said)
+  @adventures.push(latest)
+  @memories.push(memory)
+  said
+}
+
+// Wiggles the adventure at this position, and checks what the rabbit says in the same way.
+fn Diary.check_wiggle(edit self, at: Size) -> Text? {
+  wiggled = Wiggle.of(@memories[at].meadow.tangle().pull().remains).remains
+  @adventures[at].remember_wiggle(wiggled)
+  @memories[at].wiggled = wiggled.passes()
+  sentence = true_match(leftovers(@memories, at), wiggled.passes())
+  expect compare_wiggle(@adventures, at) == sentence.map(words => "\"{words}\"")
+  sentence
+}
+
 test "every comparison, and the list of adventures, is true word for word" {
   var everything = ""
   for seed in 0..100 {
-    var adventures = List<Adventure>(), memories = List<Memory>(), entries = List<Text>()
-    for at, meadow in sitting(u64(seed)) {
-      remains = meadow.tangle().pull().remains
-      (latest, memory) = (Adventure.new(meadow, remains), Memory { meadow, left: remains.passes() })
-      expected = if at == 0 {
-        "Tell me another, and I'll compare them."
-      } else {
-        "{true_likeness(memories, memory.left)} {true_history(memories, memory)}"
-      }
-
-      said = compare(adventures, latest)
-      expect said == "\"That was adventure {at + 1}. {expected}\"" and not vouches(said)
-      everything.add(said)
-
-      hops = meadow.rope.size - 1
-      made = meadow.rope.size - Set.of(meadow.rope.map(visit => visit.spot)).size
-      entries.push(
-        "Adventure {at + 1} took {hops.with_noun("hop", "hops")}, made {made.with_noun("crossing", "crossings")} and {memory.ending()}."
-      )
-      adventures.push(latest)
-      memories.push(memory)
-    }
-
-    expect list(adventures) == entries
+    var diary = Diary {}
+    for meadow in sitting(u64(seed)) { everything.add(diary.check_pull(meadow)) }
+    expect list(diary.adventures) == true_list(diary.memories)
   }
 
   for words in [
@@ -186,32 +205,16 @@ test "every comparison, and the list of adventures, is true word for word" {
   }
 }
 
-test "so is every comparison once some adventures have been wiggled, in any order" {
+test "every comparison is true word for word once some adventures have been wiggled, in any order" {
   var pulls_said = "", wiggles_said = "", unlike = 0
   for seed in 0..100 {
-    var rng = random.new(u64(seed)), adventures = List<Adventure>(), memories = List<Memory>()
+    var rng = random.new(u64(seed)), diary = Diary {}
     for meadow in [laid(slack)] + sitting(u64(seed)) {
-      remains = meadow.tangle().pull().remains
-      (latest, memory) = (Adventure.new(meadow, remains), Memory { meadow, left: remains.passes() })
-      if not memories.is_empty() {
-        said = compare(adventures, latest)
-        expected = "{true_likeness(memories, memory.left)} {true_history(memories, memory)}"
-        expect said == "\"That was adventure {memories.size + 1}. {expected}\""
-        pulls_said.add(said)
-      }
+      pulls_said.add(diary.check_pull(meadow))
 
-      adventures.push(latest)
-      memories.push(memory)
-
-      at = rng.below(memories.size)
-      if memories[at].left.is_empty() { continue }  // There's nothing to wiggle.
-
-      wiggled = Wiggle.of(memories[at].meadow.tangle().pull().remains).remains
-      adventures[at].remember_wiggle(wiggled)
-      memories[at].wiggled = wiggled.passes()
-      sentence = true_match(leftovers(memories, at), wiggled.passes())
-      expect compare_wiggle(adventures, at) == sentence.map(words => "\"{words}\"")
-      if sentence is some(words) { wiggles_said.add(words) } else { unlike += 1 }
+      at = rng.below(diary.memories.size)
+      if diary.memories[at].left.is_empty() { continue }  // There's nothing to wiggle.
+      if diary.check_wiggle(at) is some(words) { wiggles_said.add(words) } else { unlike += 1 }
     }
   }
 

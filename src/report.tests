@@ -1,6 +1,6 @@
 import ./fence { is_fenced_in }
 import ./helpers { vouches, wandered, wiggle_warning, woven }
-import ./jones { jones, value_of }
+import ./jones { figure_eight_jones, jones, left_overhand_jones, right_overhand_jones }
 import ./small { every_tangle, in_a_row, stuck_tangles }
 import ./triangles { true_slides }
 
@@ -53,15 +53,12 @@ fn true_name(piece: [Crossing]) -> Text? {
   if piece.size > 4 { return none }
 
   polynomial = jones(Tangle.new(copy piece))
-  if polynomial == value_of([(1, -2), (-1, -1), (1, 0), (-1, 1), (1, 2)]) {
-    return "a figure eight"
-  }
-
+  if polynomial == figure_eight_jones { return "a figure eight" }
   if piece.any(crossing => crossing.hand != piece[0].hand) { return none }
 
   spare = if piece.size == 4 { ", with a spare crossing that I can't shake out" } else { "" }
-  if polynomial == value_of([(1, 1), (1, 3), (-1, 4)]) { return "a right-handed overhand{spare}" }
-  if polynomial == value_of([(1, -1), (1, -3), (-1, -4)]) { return "a left-handed overhand{spare}" }
+  if polynomial == right_overhand_jones { return "a right-handed overhand{spare}" }
+  if polynomial == left_overhand_jones { return "a left-handed overhand{spare}" }
   none
 }
 

@@ -1,6 +1,6 @@
 import ./fence { is_fenced_in }
 import ./helpers { figure_eight, laid, overhand, wandered }
-import ./jones { jones, value_of }
+import ./jones { figure_eight_jones, jones, left_overhand_jones, right_overhand_jones }
 import ./small { switched }
 import ./tangle { Crossing }
 
@@ -29,11 +29,11 @@ test "whatever is named has the polynomial of that name" {
     [clump] = clumps else continue
     lookalike = clump.lookalike() else continue
     named.add(lookalike)
-    expect jones(remains) == value_of(match lookalike {
-      :overhand(:right) | :loose_overhand(:right) => [(1, 1), (1, 3), (-1, 4)]
-      :overhand(:left) | :loose_overhand(:left) => [(1, -1), (1, -3), (-1, -4)]
-      :figure_eight => [(1, -2), (-1, -1), (1, 0), (-1, 1), (1, 2)]
-    })
+    expect jones(remains) == match lookalike {
+      :overhand(:right) | :loose_overhand(:right) => right_overhand_jones
+      :overhand(:left) | :loose_overhand(:left) => left_overhand_jones
+      :figure_eight => figure_eight_jones
+    }
   }
 
   expect named.size == 5

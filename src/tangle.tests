@@ -1,5 +1,5 @@
 import ./helpers { figure_eight, laid, overhand, spelled, wandered }
-import ./jones { jones, value_of }
+import ./jones { figure_eight_jones, jones, right_overhand_jones }
 import ./small { every_tangle }
 
 fn pulled(hops: Str) -> Text { spelled(laid(hops).tangle().pull().remains) }
@@ -22,9 +22,8 @@ test "one strand on top at both crossings slides off, and a hooked one doesn't" 
 
 test "the judge knows the polynomials in the knot tables" {
   expect jones(laid("ee n w ss").tangle()) == 1
-  expect jones(laid(overhand).tangle()) == value_of([(1, 1), (1, 3), (-1, 4)])
-  expect jones(laid(figure_eight).tangle())
-    == value_of([(1, -2), (-1, -1), (1, 0), (-1, 1), (1, 2)])
+  expect jones(laid(overhand).tangle()) == right_overhand_jones
+  expect jones(laid(figure_eight).tangle()) == figure_eight_jones
 }
 
 test "no slip ties or unties a knot" (seed: u64) {
