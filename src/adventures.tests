@@ -1,12 +1,12 @@
 // Pulls and wiggles in a sitting, and what the rabbit remembers of them.
 import random
-import ./helpers { vouches, warning, wiggle_warning }
 import ./jones { jones }
 import ./meadow { Meadow }
 import ./sitting {
   after, crossings, interrupted_tales, loose_tale, overhand_tale, question, random_line, replied,
   said, slack_tale,
 }
+import ./wording { vouches, warning, wiggle_warning }
 
 const slack_wiggle = """
   The rabbit picks up what adventure 1 left, and WIGGLES it.

@@ -1,11 +1,11 @@
 // Taking hops back, and putting them back.
 import random
 import ./game { Game }
-import ./helpers { vouches }
 import ./sitting {
   Hop, after, early_pull, hops_of, interrupted_tales, overhand_runs, question, random_line,
   random_rope, replied, runs_of, said, slack_tale,
 }
+import ./wording { vouches }
 
 const no_hops = "There are no hops to put back. \"forward\" only undoes a \"back\"."
 

@@ -1,6 +1,6 @@
 // Which words are directions, and which of them make one run.
 import ./hearing { actions, heard }
-import ./helpers { doubts }
+import ./wording { doubts }
 import ./words { read }
 
 const ways: List<(Text, Text)> = [

@@ -1,6 +1,6 @@
 // Orders that are denied, or are about something other than the rope.
 import ./hearing { actions, heard }
-import ./helpers { doubts }
+import ./wording { doubts }
 import ./words { read }
 
 const choices_and_pulls: List<Text> = [

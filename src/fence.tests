@@ -1,4 +1,4 @@
-import ./helpers { figure_eight, laid, overhand, wandered }
+import ./ropes { figure_eight, laid, overhand, wandered }
 import ./small { lies_flat }
 
 fn is_fenced(hops: Str) -> Bool { is_fenced_in(laid(hops)) }

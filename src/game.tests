@@ -1,7 +1,7 @@
 // Runs, and the commands that only show something or end the sitting. Other subjects have their own
 // files: plan.tests, refusal.tests, back.tests, adventures.tests and narration.tests.
-import ./helpers { vouches }
 import ./sitting { after, replied, said }
+import ./wording { vouches }
 
 // What the rabbit says at the end of an idea's path, for every way of answering its questions.
 fn endings(idea: Idea, questions: Int) -> List<Text> {

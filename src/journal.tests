@@ -1,8 +1,9 @@
 import random
 import ./fence { is_fenced_in }
-import ./helpers { figure_eight, laid, overhand, slack, vouches, wandered }
+import ./ropes { figure_eight, laid, overhand, slack, wandered }
 import ./tangle { Pass }
 import ./wiggle { Wiggle }
+import ./wording { vouches }
 
 fn adventure(hops: Str) -> Adventure {
   Adventure.new(laid(hops), laid(hops).tangle().pull().remains)

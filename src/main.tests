@@ -1,8 +1,8 @@
 // These tests run the real main on a simulated machine.
 import server/scenarios { run_command }
-import ./helpers { warning }
+import ./wording { warning }
 
-test "it plays until the input ends, or the learner quits" with scenarios {
+test "the program plays until the input ends, or the learner quits" with scenarios {
   scenarios.run(main, autostart: false, () => {
     ended = run_command("", input: "east 2\r\nnorth")
     expect ended.exit_code == 0 and ended.stdout.contains("1 hop north")

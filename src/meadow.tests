@@ -1,4 +1,4 @@
-import ./helpers { laid, spelled, wandered }
+import ./ropes { laid, spelled, wandered }
 
 fn meets(hops: Str, heading: Heading) -> Ahead { laid(hops).ahead(heading) }
 

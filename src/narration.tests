@@ -2,10 +2,10 @@
 import random
 import ./fence { is_fenced_in }
 import ./game { Game }
-import ./helpers { vouches, warning }
 import ./meadow { Heading }
 import ./sitting { Hop, hops_of, random_line }
 import ./tangle { Level }
+import ./wording { vouches, warning }
 
 fn number_in(word: Str) -> Int { word.trim_suffix(".").to_int() else panic("not a number") }
 

@@ -1,7 +1,7 @@
 // A number is a run's length, or the line is refused.
 import random
 import ./hearing { actions, heard }
-import ./helpers { doubts }
+import ./wording { doubts }
 import ./words { read }
 
 // The tests keep their own lists, so that they notice if the rabbit forgets a number.

@@ -1,4 +1,4 @@
-import ./helpers { figure_eight, laid, wandered }
+import ./ropes { figure_eight, laid, wandered }
 
 test "the map shows the rope, its gaps and the crossings' numbers" {
   expect draw(laid(figure_eight), Spot { column: 6, row: 6 }).join("\n") == """

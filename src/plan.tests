@@ -1,8 +1,8 @@
 // Questions, the tales that they hold, and which choice each crossing gets.
 import random
 import ./game { Game }
-import ./helpers { wandered }
 import ./meadow { Heading, Spot }
+import ./ropes { wandered }
 import ./sitting {
   after, crossings, hops_of, interrupted_tales, on_grass, overhand_tale, random_rope, runs_of, said,
 }

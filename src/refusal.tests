@@ -1,8 +1,8 @@
 // Lines that are refused whole, in a sitting. Which words and numbers are at fault is tested beside
 // the reader.
 import ./game { Game }
-import ./helpers { doubts }
 import ./sitting { after, early_pull, interrupted_tales, question, replied, said }
+import ./wording { doubts }
 
 test "a line that's refused whole changes nothing, and any question is asked again" {
   for tale in interrupted_tales + ["e4 n2 w2 s4 over"] {

@@ -1,8 +1,9 @@
 import ./fence { is_fenced_in }
-import ./helpers { vouches, wandered, wiggle_warning, woven }
 import ./jones { figure_eight_jones, jones, left_overhand_jones, right_overhand_jones }
+import ./ropes { wandered, woven }
 import ./small { every_tangle, in_a_row, stuck_tangles }
 import ./triangles { true_slides }
+import ./wording { vouches, wiggle_warning }
 
 test "every crossing is either narrated as slipping away or listed as left" (seed: u64) {
   meadow = wandered(seed)

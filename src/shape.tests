@@ -1,6 +1,6 @@
 import ./fence { is_fenced_in }
-import ./helpers { figure_eight, laid, overhand, wandered }
 import ./jones { figure_eight_jones, jones, left_overhand_jones, right_overhand_jones }
+import ./ropes { figure_eight, laid, overhand, wandered }
 import ./small { switched }
 import ./tangle { Crossing }
 

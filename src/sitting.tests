@@ -1,8 +1,8 @@
 // Ways for the tests to play a sitting, and the tales and replies that several of them use.
 import random
 import ./game { Game }
-import ./helpers { spelled, wandered, woven }
 import ./meadow { Heading, Meadow }
+import ./ropes { spelled, wandered, woven }
 import ./tangle { Level }
 
 // These runs make three crossings, and the pull leaves them all, as a right-handed overhand.

@@ -1,5 +1,5 @@
 import ./fence { is_fenced_in }
-import ./helpers { laid, overhand, slack, spelled, wandered }
+import ./ropes as helpers { laid, overhand, slack, spelled, wandered }
 import ./jones { jones }
 import ./small { every_tangle, lies_flat }
 import ./triangles { true_slides }
@@ -47,7 +47,7 @@ test "every small tangle slides at just its bare triangles, and no slide ties or
   expect every_tangle(each(3..=5)).sum(tangle => check_slides(tangle)) > 0
 }
 
-test "so do random ropes" {
+test "a random rope slides at just its bare triangles, and no slide ties or unties a knot" {
   ropes = List.filled_by(500, seed => wandered(u64(seed))).filter(rope => not is_fenced_in(rope))
   expect ropes.sum(rope => check_slides(rope.tangle())) >= 100
 }

@@ -1,5 +1,5 @@
-import ./helpers { figure_eight, laid, overhand, spelled, wandered }
 import ./jones { figure_eight_jones, jones, right_overhand_jones }
+import ./ropes { figure_eight, laid, overhand, spelled, wandered }
 import ./small { every_tangle }
 
 fn pulled(hops: Str) -> Text { spelled(laid(hops).tangle().pull().remains) }

@@ -1,5 +1,7 @@
-// A plain model of slides, from the ticket's words. It finds triangles among the regions of the
-// ground, and uses nothing of slide.stet.
+// A plain model of slides. A slide needs a bare triangle: three crossings, each pair joined with no
+// crossing between, and no rope inside. One side has to be on top at both its corners, and the two
+// crossings on each side swap places. The model finds triangles among the regions of the ground,
+// and uses nothing of slide.stet.
 import ./small { regions }
 import ./tangle { Crossing, Pass, Tangle }
 

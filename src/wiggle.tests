@@ -1,6 +1,6 @@
 import ./fence { is_fenced_in }
-import ./helpers { figure_eight, laid, overhand, slack, spelled, wandered, woven }
 import ./jones { jones }
+import ./ropes { figure_eight, laid, overhand, slack, spelled, wandered, woven }
 import ./small { every_tangle, lies_flat }
 import ./triangles { true_slides }
 
@@ -83,7 +83,7 @@ test "every small tangle wiggles as the model says, and no wiggle ties or unties
   expect seen.has("series of 1")
 }
 
-test "so do random ropes" (seed: u64) {
+test "a random rope wiggles as the model says, and no wiggle ties or unties a knot" (seed: u64) {
   var seen = Set<Text>()
   meadow = wandered(seed)
 
@@ -91,7 +91,7 @@ test "so do random ropes" (seed: u64) {
   if not is_fenced_in(meadow) { check_wiggle(meadow.tangle().pull().remains, edit seen) }
 }
 
-test "so does the rope that fills the meadow, with ties and series of every length" {
+test "the rope that fills the meadow wiggles as the model says, with ties and series of every length" {
   var seen = Set<Text>()
   for seed in 0..300 {
     check_wiggle(woven(u64(seed)).tangle().pull().remains, edit seen)
