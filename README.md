@@ -1,47 +1,102 @@
 # Where the Rabbit Went
 
-Tell a story about a rabbit running over and under a rope's path, and find out what happens when the
-rope is pulled tight. The rabbit narrates each loop and overlap as it slips away, describes what's
-left, and compares it with its earlier adventures.
+This is a terminal program for learning how tangles work. You tell a story about a rabbit that runs
+around a meadow with a rope behind it, and you choose whether it goes over or under each time that
+it meets the rope. Then the rope is pulled tight. The rabbit narrates each loop and overlap as it
+slips away, describes what's left, and compares it with its earlier adventures. Nothing here is
+advice on tying a knot that has to hold.
 
-Build it with `stet build`, and run `tmp/main` in a terminal that shows UTF-8. Then type a tale:
+## A first tale
+Build the program with `stet build`, and run `tmp/main` in a terminal that shows UTF-8. Then type
+these four lines. The rabbit replies to each with a map, and after the first it asks "Over or
+under?"
 
     One morning the rabbit ran east 6, north 2, west 3 and south 4.
     over
     She turned east 2, then north 3, and dived under the rope.
     east 4, over, and pull!
 
-That leaves three crossings, which look like an overhand:
+This is its whole reply to the last line:
 
-    ##  ·   ·   ·   ╭───────────╮   ·   ·   ·   ·   ·    ##
+    The rabbit leaps OVER the rope in the clover. That's crossing 3.
+    The rabbit scampers 3 hops east, into the buttercups.
+
+    ##### thistles ######## clover ####### buttercups #####
+    ##  ·   ·   ·   ·   ·   ·   ·   ·   ·   ·   ·   ·    ##      north
+    ##                                                   ##   west + east
+    ##  ·   ·   ·   ╭───────────╮   ·   ·   ·   ·   ·    ##      south
     ##              │           ╵3                       ##
-    ##  ·   ·   ·   │   ·   ╭───────────────R   ·   ·    ##
-    ##              │1      ╵2  ╷                        ##
+    ##  ·   ·   ·   │   ·   ╭───────────────R   ·   ·    ##   T  the tree
+    ##              │1      ╵2  ╷                        ##   R  the rabbit
     ##  T────────── │ ──────────╯   ·   ·   ·   ·   ·    ##
     ##              │       ╷                            ##
     ##  ·   ·   ·   │   ·   │   ·   ·   ·   ·   ·   ·    ##
     ##              │       │                            ##
     ##  ·   ·   ·   ╰───────╯   ·   ·   ·   ·   ·   ·    ##
+    ##                                                   ##
+    ##  ·   ·   ·   ·   ·   ·   ·   ·   ·   ·   ·   ·    ##
+    ####### ferns ######### daisies ###### dandelions #####
 
-Now type `again`, `flip 2` and `pull`, each on its own line, and it all slips away. `help` lists
-what the rabbit understands, and `ideas` has more paths to try. Nothing here is advice on tying a
-knot that has to hold.
+    With 3 crossings behind it, the rabbit dives down its hole, digs in its heels
+    and PULLS.
+    The rope creaks, but nothing slips.
 
-## Going back and forward
-`back 3` takes back three hops, and so do `back up 3`, `go back three hops` and `undo 3`. If that
-was too many, `forward` (or `redo`) puts them back, with their crossings as you chose them:
+    "3 crossings are left. From the tree, my rope goes under 1, over 2, under 3,
+    over 1, under 2, over 3."
+    "The tangle weaves over and under by turns. Every crossing twists to the
+    right. It looks like what sailors call a right-handed overhand."
 
-    The rabbit puts back 3 hops, paying out the rope.
+    "I only know how to pull out simple loops and overlaps, and cleverer paws
+    might undo more. So this is not a proven knot, and it is not safe to trust
+    with any weight."
 
-It takes no number. Each `forward` undoes one more `back`, the latest first, until the rabbit makes
+    "That was adventure 1. Tell me another, and I'll compare them."
+
+    Back at the tree, a fresh rope waits. Tell a new tale, or say "again" or
+    "wiggle".
+
+Now type `again`, `flip 2` and `pull`, each on its own line, and it all slips away.
+
+## Commands
+A tale is made of runs, choices and pulls. Put as many as you like on a line, in your own words.
+
+| Type | What the rabbit does |
+|-|-|
+| `east 3`, `north two`, `e3 n2` | It hops that way. |
+| `over`, `under`, `o`, `u` | It crosses the rope that way. It asks if you haven't said which. |
+| `pull` | It holds both ends and pulls the rope tight, which ends an adventure. |
+
+Each of the other commands goes on a line of its own.
+
+| Type | What the rabbit does |
+|-|-|
+| `back`, `back 3` | It takes back one hop, or three. |
+| `forward`, `redo` | It puts back the hops that the last `back` took. |
+| `flip 2` | It swaps over and under at crossing 2. |
+| `again`, `again 3` | It lays out the last adventure's rope, or the third's. |
+| `wiggle`, `wiggle 3` | It wiggles what the last pull left, or the third. |
+| `new`, `start over` | It takes a fresh rope. |
+| `look`, `map` or an empty line | It shows the meadow. |
+| `adventures` | It lists the adventures so far. |
+| `ideas` | It suggests some paths to try. |
+| `help` | It lists these commands. |
+| `quit`, `exit` | It goes home. |
+
+### Going back and forward
+`back up`, `go back` and `undo` all mean `back`, and a number after any of them may be followed by
+"hop" or "hops", as in `go back three hops`. If you take back too many, `forward` puts them back,
+with their crossings as you chose them.
+
+`forward` takes no number. Each one undoes one more `back`, the latest first, until the rabbit makes
 a new hop or gets another rope. A question or a tale that the `back` dropped stays dropped.
 
-`new` (or `start over`) takes a fresh rope. It throws away the one that's being laid, as `again`
-does, and `forward` can't bring that back.
+`new` and `again` throw away the rope that's being laid, along with any question, and `forward`
+can't bring that back.
 
-## Wiggling
-A pull often stops where a real rope wouldn't. `e6 s3 w4 n5 o e8 s4 w4 u n5 o u, pull` leaves four
-crossings, but then `wiggle` frees them all:
+### Wiggling
+A pull only tries loops and overlaps, so it often stops where a real rope wouldn't. If you start the
+program afresh, `e6 s3 w4 n5 o e8 s4 w4 u n5 o u, pull` leaves four crossings, but then `wiggle`
+frees them all:
 
     The rabbit picks up what adventure 1 left, and WIGGLES it.
     The strand on top at crossings 1 and 2 slides across crossing 3.
@@ -53,11 +108,11 @@ crossings, but then `wiggle` frees them all:
 
     "Nothing held! My rope runs straight from the tree to the hole."
 
-`wiggle` works on what the last adventure's pull left, and `wiggle 3` on the third's. The rabbit
-looks for the shortest series of slides after which a loop or an overlap can slip, pulls, and looks
-again. A series has **three slides at most**, so a tangle that resists a wiggle may still come
-undone. The adventure remembers what its wiggle left, and later ones are compared with that too.
-Even after a wiggle, an overhand may keep a spare crossing, and so go unnamed.
+A wiggle always starts from what the pull left, and slides strands across crossings to loosen it.
+The rabbit looks for the shortest series of slides after which a loop or an overlap can slip, pulls,
+and looks again. A series has **three slides at most**, so a tangle that resists a wiggle may still
+come undone. The adventure remembers what its wiggle left, and later ones are compared with that
+too. Even after a wiggle, an overhand may keep a spare crossing, and so go unnamed.
 
 ## How a tale is read
 The rabbit goes by key words, and not by grammar. It refuses the whole line if a word is in doubt,
@@ -101,7 +156,8 @@ It can still misread a tale in other ways:
 - The point in `back .5` is passed over, so that takes back five hops.
 
 ## What's proved
-These hold for every call that returns. That the program never panics is only tested.
+Stet's prover has checked the rules below for every input, on each call that returns. That the
+program never panics is only tested. Where a proof stops short, the line says what's only tested.
 
 **The rope** (src/meadow.stet, src/outing.stet)
 - The rope runs unbroken from the tree, and never lies along itself. Wherever it meets itself, both
@@ -130,13 +186,14 @@ These hold for every call that returns. That the program never panics is only te
   forget them, and that no other command does, is only tested. So are reading the command, the
   number that's printed and when the rabbit asks again.
 
-**Refusals and questions** (src/game.stet)
-- When a line is refused because the rabbit can't read it, doubts a word or can't pull yet for want
-  of an answer, nothing changes: not the rope, the question, the tale that it holds or the
-  adventures. Which lines it can't read, and which words it doubts, are only tested.
+**Refusals and questions** (src/refusal.stet, src/game.stet)
+- When a line is refused whole, for any reason, nothing changes: not the rope, the question, the
+  tale that it holds or the adventures. Which lines can't be read, which commands have nothing to
+  work on, and which reason is given, are only tested.
 - During a question, if a line begins with a direction in which no hop can be made from the last
   grass, nothing changes either. No other direction has its line refused as blocked.
-- A tale in which the rabbit has found a number in doubt is refused. Finding it is only tested.
+- A tale in which the rabbit has found a word or a number in doubt is refused. Finding those is only
+  tested.
 - The rabbit never pulls while a question is open, and refuses a tale that begins with a pull then.
   That a later pull in a tale waits for its answers is only tested.
 - No tale is held once there's no question. That `back`, `new`, `again` and a new direction end the
@@ -181,26 +238,40 @@ pattern settles which tangle it is, are taken from knot theory.
 ## What's only tested
 The tests judge knots by the Jones polynomial, at one point. It can show that two tangles differ,
 but not that they're the same.
-- That no slip or slide changes the polynomial, on small tangles and random ropes.
-- The slides that are found, and the series that's picked, against a plain model that traces the
-  regions of the ground. It's tried on tangles of up to five crossings, on random ropes and on the
-  rope that fills the meadow.
-- That every slide and slip of a wiggle is told, in order and in the right patch. A listener acts
-  out the story, and has to be left with the tangle that's described.
-- That the rope of 45 crossings wiggles without a wait. The slowest choices that a search found take
+- No slip or slide changes the polynomial, on small tangles and random ropes.
+- The slides that are found, and the series that's picked, are compared with a plain model that
+  traces the regions of the ground. It's tried on tangles of up to five crossings, on random ropes
+  and on the rope that fills the meadow.
+- Every slide and slip of a wiggle is told, in order and in the right patch. A listener acts out the
+  story, and has to be left with the tangle that's described.
+- The rope of 45 crossings wiggles without a wait. The slowest choices that a search found take
   about 2 ms.
-- How a tangle is split into clumps, and all that the rabbit says of them. This is compared word for
-  word with a plain model that names each clump by its polynomial. It's tried on every stuck tangle
-  of up to four crossings, which is every one that gets a name, on every pair of those in a row, and
-  on random ropes.
-- The words of each comparison and of the list of adventures, against a plain model. What the list
-  says of a wiggle is tested by examples.
-- That the narration matches the rope and the slips, and that no line but the two warnings uses
-  words such as "knot", "safe" or "trust", unless it's quoting a word in doubt.
-- That the rabbit does what was typed, pulls whenever it isn't fenced in, and only rests on its rope
+- How a tangle is split into clumps, and all that the rabbit says of them, is compared word for word
+  with a plain model that names each clump by its polynomial. It's tried on every stuck tangle of up
+  to four crossings, which is every one that gets a name, on every pair of those in a row, and on
+  random ropes.
+- The words of each comparison and of the list of adventures are compared with a plain model. What
+  the list says of a wiggle is tested by examples.
+- The narration matches the rope and the slips. No line but the two warnings uses words such as
+  "knot", "safe" or "trust", unless it's quoting a word in doubt.
+- The rabbit does what was typed, pulls whenever it isn't fenced in, and only rests on its rope
   while it's asking.
-- That each crossing gets the choice meant for it, whether that followed its run, began the line or
-  was a later answer.
-- That each number in a tale, other than "one", is a run's length or has the line refused.
-- That an `again`, a `wiggle` or a `flip` with a number that isn't there changes nothing at all.
-- Reading a tale, holding the rest of one during a question, and the map.
+- Each crossing gets the choice meant for it, whether that followed its run, began the line or was a
+  later answer.
+- Each number in a tale, other than "one", is a run's length or has the line refused.
+- Reading a tale, holding the rest of one during a question, and drawing the map are tested by
+  examples and on random input.
+
+## Working on the program
+Run `stet prove --thorough` for the proofs, and `stet test --thorough --scripts` for the tests.
+NOTES.md has the rules that must always hold, and the smaller ones that this page leaves out.
+
+A line goes through the files in src/ in this order:
+1. words.stet reads it as a command or a tale. It has clause.stet find each clause's orders, and
+   numbers.stet and doubt.stet judge them.
+2. refusal.stet lists every reason to refuse it, in the order that they're tried.
+3. game.stet obeys it. It asks plan.stet what comes next, and has outing.stet move the rabbit.
+4. After a pull or a wiggle, report.stet tells the story, and journal.stet makes the comparison.
+
+Most tests are beside the file that they test. Those in back.tests, adventures.tests and
+narration.tests play whole sittings.
