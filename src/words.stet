@@ -32,10 +32,13 @@ fn is_wrapping(char: Char) -> Bool {
 
 const letters = ascii_set_where(c => c is 'a'..='z')
 
-// Splits "e3" into two words, and drops the quotes and other marks around a word.
-fn words_of(clause: Str) -> List<Text> {
+// Splits "e3" into two words, and drops the quotes and other marks around a word. It stops once it
+// has enough.
+fn words_of(text: Str, enough: Int = Int.max_value()) -> List<Text> {
   var words = List<Text>()
-  for quoted in unicode.words(clause) {
+  for quoted in unicode.words(text) {
+    if words.size >= enough { break }
+
     word = unicode.trim_where(quoted, is_wrapping)
     if word.is_empty() { continue }
 
@@ -99,10 +102,13 @@ fn read_back(words: [Text]) -> Request? {
   }
 }
 
+// The most words that a command has, as in "go back three hops".
+const longest_command = 4
+
 // Fails with a Refusal if the line can't be read.
 pub fn read(typed: Str) -> Request {
   line = typed.lower_ascii()
-  words = words_of(line)
+  words = words_of(line, enough: longest_command + 1)
   if read_back(words) is some(back) { return back }
 
   match words {

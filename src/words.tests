@@ -99,5 +99,7 @@ test "back up, go back and start over are only commands on a line of their own" 
   expect heard("east 2, back up 3") == "east 2, north 3"
   expect heard("start over, east 2") == "over, east 2"
   expect read("back up 3 hops east") is :tale(_)
+  expect read("go back three hops") == :back(3)
+  expect heard("go back one hop, and then run east 2") == heard("one hop, east 2")
   expect read("go back hops") fails :no_action
 }
